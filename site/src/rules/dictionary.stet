@@ -1,0 +1,51 @@
+// The built-in words. A person may play any of them, and the computer only those of its level.
+import ./word { Word }
+
+// Each level knows its own list of words, and those of the levels before it.
+pub table Level | title: Str {
+  rookie        | "Rookie"
+  club          | "Club"
+  pro           | "Pro"
+  legend        | "Legend"
+}
+
+const rookie_text: Str = embed "words/rookie.txt"
+const club_text: Str = embed "words/club.txt"
+const pro_text: Str = embed "words/pro.txt"
+const legend_text: Str = embed "words/legend.txt"
+
+// Every word, with the first level that knows it. The commonest words come first.
+const first_levels = read_lists()
+
+table list_text(level: Level) -> Str {
+  :rookie => rookie_text
+  :club   => club_text
+  :pro    => pro_text
+  :legend => legend_text
+}
+
+fn read_lists() -> Map<Word, Level> {
+  var levels = Map<Word, Level>()
+  for level in Level.all {
+    for text in list_text(level).words() {
+      entry = Word.of(text) else panic("{text} doesn't have five letters")
+      if levels.has(entry) { panic("{text} is listed twice") }
+      levels[entry] = level
+    }
+  }
+
+  levels
+}
+
+pub const all_words: List<Word> = first_levels.keys()
+
+pub fn is_built_in(entry: Word) -> Bool { all_words.has(entry) }
+
+// The lowest level that knows a word, or none if it isn't built in.
+pub fn first_level(entry: Word) -> Level? { first_levels.get(entry) }
+
+pub fn Level.knows(self, entry: Word) -> Bool {
+  first_level(entry) is some(first) and Int(first) <= Int(self)
+}
+
+pub fn Level.vocabulary(self) -> List<Word> { all_words.filter(entry => @knows(entry)) }
