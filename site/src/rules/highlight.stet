@@ -1,0 +1,34 @@
+// Which rally is the best, and how one is written down to be kept or shared.
+import ./rally { Rally, Side }
+import ./word { Word }
+
+pub fn count_tweeners(rally: Rally) -> Int { rally.shots.count(shot => shot.stroke == :tweener) }
+
+// Each shot counts one, and a shot between the legs counts three.
+pub fn merit(rally: Rally) -> Int { rally.shots.size + 2 * count_tweeners(rally) }
+
+// A tie leaves the earlier rally as the best.
+pub fn beats(rally: Rally, best: Rally?) -> Bool {
+  if best is some(earlier) { merit(rally) > merit(earlier) } else { true }
+}
+
+// Gives a text such as "human-stare-share", which names the server and then each word.
+pub fn write(rally: Rally) -> Text {
+  var text = Text(rally.server.name)
+  for shot in rally.shots { text.add("-{shot.word}") }
+  text
+}
+
+// The text may come from anywhere, so this plays the rally again, and gives none if it breaks a
+// rule.
+pub fn parse(text: Str) -> Rally? {
+  parts = text.split('-').list()
+  if parts.size < 2 { return none }
+  var rally = try Rally.serve(try Side.from_name(parts[0]), try Word.of(parts[1]))
+  for part in parts[2..] {
+    reply = try Word.of(part)
+    rally.play(reply) catch _ { return none }
+  }
+
+  rally
+}
