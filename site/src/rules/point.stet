@@ -1,0 +1,83 @@
+// One point as it's played: a rally, and the clock that runs on its latest shot.
+import random { Rng }
+import ./computer
+import ./dictionary { Level }
+import ./rally { Rally }
+import ./timing { Pace, computer_time, human_time }
+import ./word { Word }
+
+// These are the times from choosing a word to hitting the ball. No clock runs during them.
+pub const toss_time = 800
+pub const swing_time = 250
+
+// A ball that no word can return flies straight past, so that nobody searches in vain.
+const unplayable_time = 900
+
+pub type Point { level: Level, pace: Pace, pub readonly rally: Rally, pub readonly flight: Flight }
+
+pub data Flight {
+  returns: List<Word>,
+  // The computer decides as soon as the ball is hit, and plays this word when the ball arrives.
+  computer_reply: Word?,
+  windup: Int,
+  time_limit: Int,
+  // How much of their time the hitter used, from 0 to 1.
+  answered_at: F64 = 1.0,
+  age: Int = 0,
+}
+
+pub fn Flight.is_struck(self) -> Bool { @age >= @windup }
+
+pub fn Flight.elapsed(self) -> Int { max(@age - @windup, 0) }
+
+pub fn Flight.time_left(self) -> Int { max(@time_limit - @elapsed(), 0) }
+
+pub fn Flight.overtime(self) -> Int { max(@elapsed() - @time_limit, 0) }
+
+pub fn Flight.share_used(self) -> F64 { 1.0 - F64(@time_left()) / F64(@time_limit) }
+
+fn launch(rally: Rally, level: Level, pace: Pace, windup: Int, edit rng: Rng) -> Flight {
+  returns = rally.legal_returns()
+  if returns.is_empty() {
+    Flight { returns, computer_reply: none, windup, time_limit: unplayable_time }
+  } else if rally.receiver() == :human {
+    Flight { returns, computer_reply: none, windup, time_limit: human_time(rally.run(), pace) }
+  } else {
+    computer_reply = computer.choose_return(rally, level, edit rng)
+    Flight { returns, computer_reply, windup, time_limit: computer_time(rally.run()) }
+  }
+}
+
+pub fn Point.new(take serve: Rally, level: Level, pace: Pace, edit rng: Rng) -> Point {
+  flight = launch(serve, level, pace, toss_time, edit rng)
+  Point { level, pace, rally: serve, flight }
+}
+
+// When a point is over, whoever hit the last shot has won it.
+pub fn Point.is_over(self) -> Bool { @flight.time_left() == 0 }
+
+pub fn Point.awaits_human(self) -> Bool {
+  @rally.receiver() == :human
+    and @flight.is_struck()
+    and not @is_over()
+    and not @flight.returns.is_empty()
+}
+
+// Plays the person's word, or fails with the reason that it's refused. Out of turn, it does
+// nothing.
+pub fn Point.answer(edit self, reply: Word, edit rng: Rng) {
+  claim if fails or not (old self).awaits_human() { identical(self, old self) }
+
+  if not @awaits_human() { return }
+  @rally.play(reply)
+  answered_at = @flight.share_used()
+  @flight = Flight { ..launch(@rally, @level, @pace, swing_time, edit rng), answered_at }
+}
+
+pub fn Point.advance(edit self, time: Int, edit rng: Rng) {
+  @flight.age += time
+  if @flight.time_left() > 0 { return }
+  reply = @flight.computer_reply.take() else return
+  @rally.play(reply) catch _ { panic("the computer only chooses legal returns") }
+  @flight = launch(@rally, @level, @pace, 0, edit rng)
+}

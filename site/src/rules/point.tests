@@ -1,0 +1,59 @@
+import ./helpers { rally_of }
+import ./rally { Refusal }
+
+test "the person's clock starts when the ball is hit, and a late answer is ignored" {
+  var rng = random.new(1)
+  var point = Point(rally_of("stare", server: :computer), :rookie, :standard, edit rng)
+  expect not point.awaits_human()
+  point.advance(toss_time + 19_999, edit rng)
+  expect point.awaits_human()
+  point.advance(1, edit rng)
+  point.answer("share", edit rng)
+  expect point.is_over() and point.rally.shots.size == 1
+}
+
+test "each side's time comes from its own run" {
+  var rng = random.new(1)
+  to_human = rally_of("shark share stare spare")
+  expect Point(to_human, :pro, :standard, edit rng).flight.time_limit == 11_000
+  expect Point(to_human, :pro, :relaxed, edit rng).flight.time_limit == 22_000
+
+  var point = Point(rally_of("stare", server: :computer), :pro, :relaxed, edit rng)
+  point.advance(toss_time, edit rng)
+  point.answer("start", edit rng)
+  expect point.flight.time_limit == 1_750
+}
+
+test "a refused word leaves the clock running" {
+  var rng = random.new(1)
+  var point = Point(rally_of("stare", server: :computer), :rookie, :standard, edit rng)
+  point.advance(toss_time + 5_000, edit rng)
+  expect point.answer("stxre", edit rng) fails Refusal.unknown_word
+  expect point.awaits_human() and point.flight.time_left() == 15_000
+}
+
+test "the computer returns the ball when it arrives, and the person can't answer for it" {
+  var rng = random.new(1)
+  var point = Point(rally_of("built"), :legend, :standard, edit rng)
+  point.advance(toss_time + 2_499, edit rng)
+  point.answer("quilt", edit rng)
+  expect point.rally.ball().word == "built"
+  point.advance(1, edit rng)
+  expect point.rally.ball().word == "build" and point.awaits_human()
+}
+
+test "the computer loses the point when the returns are beyond its level" {
+  var rng = random.new(1)
+  var point = Point(rally_of("basic"), :rookie, :standard, edit rng)
+  point.advance(toss_time + 2_500, edit rng)
+  expect point.is_over()
+}
+
+test "a ball with no legal return ends the point at once" {
+  var rng = random.new(1)
+  var point = Point(rally_of("would world"), :rookie, :relaxed, edit rng)
+  point.advance(toss_time, edit rng)
+  expect not point.awaits_human()
+  point.advance(1_000, edit rng)
+  expect point.is_over()
+}
