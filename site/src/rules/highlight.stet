@@ -12,6 +12,20 @@ pub fn beats(rally: Rally, best: Rally?) -> Bool {
   if best is some(earlier) { merit(rally) > merit(earlier) } else { true }
 }
 
+pub fn best_of(rallies: [Rally]) -> Rally? {
+  claim (result is none) == rallies.is_empty()
+  claim if result is some(best) {
+    rallies.has(best) and every rally in rallies { merit(rally) <= merit(best) }
+  }
+
+  var best: Rally? = none
+  for rally in rallies {
+    if beats(rally, best) { best = rally }
+  }
+
+  best
+}
+
 // Gives a text such as "human-stare-share", which names the server and then each word.
 pub fn write(rally: Rally) -> Text {
   var text = Text(rally.server.name)

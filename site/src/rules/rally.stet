@@ -62,6 +62,8 @@ pub fn Rally.hitter(self, index: Int) -> Side {
   if index % 2 == 0 { @server } else { @server.other() }
 }
 
+pub fn Rally.last_hitter(self) -> Side { @hitter(@shots.size - 1) }
+
 pub fn Rally.receiver(self) -> Side { @hitter(@shots.size) }
 
 // The lane that a shot is hit from, where its hitter then waits for the next ball. The receiver of

@@ -1,0 +1,64 @@
+import ./dictionary { all_words }
+
+fn offered(contest: Contest) -> List<Word> {
+  :choosing_serve(offers) = contest.phase else return []
+  offers.map(offer => offer.ball().word)
+}
+
+// Plays as someone who finds a return for each of their first few balls, and then goes blank.
+fn play_out(edit contest: Contest, longest_rally: Int) {
+  while contest.score.winner() is none {
+    match copy contest.phase {
+      :choosing_serve(offers) => _ = contest.serve(offers[0].ball().word)
+      :playing(point) if point.awaits_human() and point.rally.shots.size < longest_rally => {
+        contest.answer(point.flight.returns[point.flight.returns.size - 1])
+      }
+      :playing(_) => contest.advance(500)
+      :point_over(_) => contest.start_next_point()
+    }
+  }
+}
+
+fn count_changes(from: Word, to: Word) -> Int { [0, 1, 2, 3, 4].count(i => from[i] != to[i]) }
+
+test "only a word on offer can be served, and only once" {
+  var contest = Contest(:rookie, :standard, 1)
+  offers = offered(contest)
+  expect Set.of(offers).size == 3
+  expect not contest.serve("zebra")
+  expect contest.serve(offers[1])
+  expect not contest.serve(offers[0])
+  contest.start_next_point()
+  expect contest.phase is :playing(point) and point.rally.ball().word == offers[1]
+}
+
+test "a point is scored once, however long the person waits afterward" {
+  var contest = Contest(:legend, :standard, 1)
+  expect contest.serve(offered(contest)[0])
+  for _ in 0..100 { contest.advance(1_000) }
+  expect contest.score.points.computer == 1 and contest.score.points.human == 0
+}
+
+test "someone who never answers loses in eight points, and then the match is over" {
+  var contest = Contest(:legend, :quick, 1)
+  play_out(edit contest, 0)
+  contest.start_next_point()
+  expect contest.score.winner() == :computer and contest.finished_rallies.size == 8
+  expect contest.finished_rallies.count(rally => rally.server == :computer) == 4
+  expect contest.phase is :point_over(_)
+}
+
+test "whole matches keep the rules" {
+  level = each(Level.rookie, Level.club, Level.pro, Level.legend)
+  var contest = Contest(level, :standard, each(0..3))
+  play_out(edit contest, 12)
+  for rally in contest.finished_rallies {
+    words = rally.shots.map(shot => shot.word)
+    expect Set.of(words).size == words.size
+    expect all_words.count(reply => count_changes(words[0], reply) == 1) >= 3
+    for index, shot in rally.shots {
+      if rally.hitter(index) == :computer { expect level.knows(shot.word) }
+      if shot.stroke == :ordinary { expect count_changes(words[index - 1], shot.word) == 1 }
+    }
+  }
+}
