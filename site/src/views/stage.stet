@@ -1,8 +1,10 @@
-// The canvas.
+// The picture is two canvases: the stadium, and the action in front of it.
 import browser
+import ../paint/action
 import ../paint/brush
 import ../paint/colors { venue_for }
 import ../paint/stadium
+import ../state/projector
 
 // The crowd is hundreds of shapes, so this paints only when something has changed.
 fn keep_stadium_painted(canvas: HTMLCanvasElement) {
@@ -17,8 +19,22 @@ fn keep_stadium_painted(canvas: HTMLCanvasElement) {
   }
 }
 
+fn keep_action_painted(canvas: HTMLCanvasElement) {
+  loop {
+    _ = await Window.next_frame()
+    blank = brush.prepare(canvas) else return
+    if projector.scene is some(scene) { action.paint(blank, scene, venue_for(:rookie)) }
+  }
+}
+
 pub view Stage() {
   <div class="stage">
     <canvas id="stadium" aria-hidden="true" on.mount={await keep_stadium_painted(element)}></canvas>
+    <canvas
+      id="action"
+      role="img"
+      aria-label="The court"
+      on.mount={await keep_action_painted(element)}
+    ></canvas>
   </div>
 }

@@ -1,0 +1,19 @@
+// The rally that's being replayed, which goes round and round until something else is shown.
+import ../rules/highlight
+import ../rules/rally { Rally }
+import ../scene/replay
+
+const exhibition_text = "human-score-store-stare-start-tarts-carts-cards-wards-words"
+
+pub var rally: Rally? = exhibition()
+var time = 0
+
+pub live scene = @rally.map(shown => replay.scene_at(shown, @time))
+
+pub fn exhibition() -> Rally {
+  highlight.parse(exhibition_text) else panic("the exhibition breaks a rule")
+}
+
+pub fn advance(elapsed: Int) {
+  if @rally is some(shown) { @time = (@time + elapsed) % replay.duration(shown) }
+}
