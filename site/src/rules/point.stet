@@ -17,6 +17,7 @@ pub type Point { level: Level, pace: Pace, pub readonly rally: Rally, pub readon
 
 pub data Flight {
   returns: List<Word>,
+  is_stranding: Bool,
   // The computer decides as soon as the ball is hit, and plays this word when the ball arrives.
   computer_reply: Word?,
   windup: Int,
@@ -38,14 +39,11 @@ pub fn Flight.share_used(self) -> F64 { 1.0 - F64(@time_left()) / F64(@time_limi
 
 fn launch(rally: Rally, level: Level, pace: Pace, windup: Int, edit rng: Rng) -> Flight {
   returns = rally.legal_returns()
-  if returns.is_empty() {
-    Flight { returns, computer_reply: none, windup, time_limit: unplayable_time }
-  } else if rally.receiver() == :human {
-    Flight { returns, computer_reply: none, windup, time_limit: human_time(rally.run(), pace) }
-  } else {
-    computer_reply = computer.choose_return(rally, level, edit rng)
-    Flight { returns, computer_reply, windup, time_limit: computer_time(rally.run()) }
-  }
+  is_to_human = rally.receiver() == :human
+  computer_reply = if is_to_human { none } else { computer.choose_return(rally, level, edit rng) }
+  time = if is_to_human { human_time(rally.run(), pace) } else { computer_time(rally.run()) }
+  time_limit = if returns.is_empty() { unplayable_time } else { time }
+  Flight { returns, is_stranding: rally.is_stranded(), computer_reply, windup, time_limit }
 }
 
 pub fn Point.new(take serve: Rally, level: Level, pace: Pace, edit rng: Rng) -> Point {

@@ -1,0 +1,100 @@
+// What the page says about the state of play.
+import ./contest { Contest }
+import ./dictionary { Level }
+import ./point { Point }
+import ./rally { Refusal, Side }
+import ./score { Score }
+import ./word { Word }
+
+const most_words_listed = 3
+
+pub data Call { headline: Text, detail: Text }
+
+pub fn Call.new(headline: Str, detail: Str) -> Call { Call { headline, detail } }
+
+pub table opponent_name(level: Level) -> Str {
+  :rookie => "Pip"
+  :club   => "Dot"
+  :pro    => "Serif"
+  :legend => "Lexi"
+}
+
+pub fn describe(contest: Contest) -> Call {
+  match contest.phase {
+    :choosing_serve(_) => Call("Your serve", "Type one of these words, or pick it.")
+    :playing(point) => describe_play(point, opponent_name(contest.level))
+    :point_over(point) => Call {
+      headline: announce(point.rally.last_hitter(), contest.score, contest.level),
+      detail: explain_miss(point, contest.level),
+    }
+  }
+}
+
+fn describe_play(point: Point, opponent: Str) -> Call {
+  ball = point.rally.ball().word.upper_ascii()
+  run = point.rally.run()
+  lanes = run.with_noun("lane", "lanes")
+  if point.rally.receiver() == :computer {
+    detail = if run == 0 {
+      "It's straight at {opponent}."
+    } else {
+      "{opponent} has {lanes} to run."
+    }
+
+    return Call("You hit {ball}", detail)
+  }
+
+  if not point.flight.is_struck() { return Call("{opponent} serves", "Get ready.") }
+  if point.flight.returns.is_empty() { return Call("{opponent} hits {ball}", "It's out of reach!") }
+  if point.flight.is_stranding {
+    advice = if run >= rally.stranding_run {
+      "You have {lanes} to run. Change one letter, or rearrange all five."
+    } else {
+      "No single letter will do. Rearrange all five."
+    }
+
+    return Call("Stranded by {ball}!", advice)
+  }
+
+  detail = if run == 0 { "It's coming straight at you." } else { "You have {lanes} to run." }
+  Call("Change one letter of {ball}", detail)
+}
+
+fn announce(winner: Side, score: Score, level: Level) -> Text {
+  name = if winner == :human { "you" } else { opponent_name(level) }
+  if score.winner() is not none { return "Match to {name}" }
+  if score.is_between_games() { "Game to {name}" } else { "Point to {name}" }
+}
+
+fn explain_miss(point: Point, level: Level) -> Text {
+  ball = point.rally.ball().word.upper_ascii()
+  returns = point.flight.returns
+  if returns.is_empty() { return "A clean winner: {ball} had no return left." }
+  if point.rally.receiver() == :human {
+    return "Out of time. You could have played {list(returns)}."
+  }
+
+  known = returns.filter(reply => level.knows(reply))
+  if known.is_empty() {
+    return "{opponent_name(level)} doesn't know {list(returns)}."
+  }
+
+  "{opponent_name(level)} didn't think of {list(known)} in time."
+}
+
+fn list(words: [Word]) -> Text {
+  var shown = words[..min(words.size, most_words_listed)].map(entry => entry.upper_ascii())
+  last = shown.pop() else return ""
+  if shown.is_empty() { last } else { "{shown.join(", ")} or {last}" }
+}
+
+pub fn explain_refusal(refusal: Refusal, attempt: Word) -> Text {
+  reason = match refusal {
+    :unknown_word => "isn't in the word book."
+    :already_played => "has been played in this rally."
+    :not_stranded => "is an anagram, and you aren't stranded."
+    :too_many_changes => "changes more than one letter."
+  }
+
+  "{attempt.upper_ascii()} {reason}"
+}

@@ -1,0 +1,30 @@
+import random
+import ./helpers { rally_of }
+
+fn struck(words: Str) -> Point {
+  var rng = random.new(1)
+  var played = Point(rally_of(words), :rookie, :standard, edit rng)
+  played.advance(point.toss_time, edit rng)
+  played
+}
+
+test "the call gives the word and the run" {
+  expect describe_play(struck("stare share"), "Pip")
+    == Call("Change one letter of SHARE", "You have 1 lane to run.")
+  expect describe_play(struck("stare share shark"), "Pip")
+    == Call("You hit SHARK", "Pip has 2 lanes to run.")
+}
+
+test "a stranded person is told that an anagram will do, and whether anything else will" {
+  expect describe_play(struck("shark share stare spare"), "Pip").detail
+    == "You have 3 lanes to run. Change one letter, or rearrange all five."
+  expect describe_play(struck("demon lemon"), "Pip")
+    == Call("Stranded by LEMON!", "No single letter will do. Rearrange all five.")
+}
+
+test "a miss is explained by the words that would have saved it" {
+  expect explain_miss(struck("would world"), :rookie) == "A clean winner: WORLD had no return left."
+  expect explain_miss(struck("demon lemon"), :rookie) == "Out of time. You could have played MELON."
+  expect explain_miss(struck("basic"), :rookie) == "Pip doesn't know BASIL, BASIN or BASIS."
+  expect explain_miss(struck("built"), :rookie) == "Pip didn't think of BUILD or QUILT in time."
+}
