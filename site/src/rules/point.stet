@@ -13,7 +13,14 @@ pub const swing_time = 250
 // A ball that no word can return flies straight past, so that nobody searches in vain.
 const unplayable_time = 900
 
-pub type Point { level: Level, pace: Pace, pub readonly rally: Rally, pub readonly flight: Flight }
+pub type Point {
+  level: Level,
+  pace: Pace,
+  pub readonly rally: Rally,
+  pub readonly flight: Flight,
+  // The flight that the person last cut short by answering.
+  pub readonly answered_flight: Flight? = none,
+}
 
 pub data Flight {
   returns: List<Word>,
@@ -22,8 +29,6 @@ pub data Flight {
   computer_reply: Word?,
   windup: Int,
   time_limit: Int,
-  // How much of their time the hitter used, from 0 to 1.
-  answered_at: F64 = 1.0,
   age: Int = 0,
 }
 
@@ -68,8 +73,8 @@ pub fn Point.answer(edit self, reply: Word, edit rng: Rng) {
 
   if not @awaits_human() { return }
   @rally.play(reply)
-  answered_at = @flight.share_used()
-  @flight = Flight { ..launch(@rally, @level, @pace, swing_time, edit rng), answered_at }
+  next = launch(@rally, @level, @pace, swing_time, edit rng)
+  @answered_flight = replace(edit @flight, next)
 }
 
 pub fn Point.advance(edit self, time: Int, edit rng: Rng) {

@@ -35,6 +35,6 @@ pub fn scene_at(rally: Rally, time: Int) -> Scene {
     scene.progress_after_miss(F64(since_hit - flight))
   }
 
-  reach = if index == last { 0.7 } else { 1.0 }
+  reach = if index == last { scene.short_reach } else { 1.0 }
   scene.at(rally, Instant { index, progress, since_hit: F64(since_hit), reach })
 }

@@ -7,6 +7,9 @@ import ./space { Spot, blend, ease, lane_center }
 // How far along its flight the ball bounces.
 pub const bounce = 0.8
 
+// How much of the run a player manages, for a ball that they're going to miss.
+pub const short_reach = 0.7
+
 const racket_height = 0.45
 const serve_height = 1.25
 const tweener_height = 0.14

@@ -1,0 +1,52 @@
+// A point that's being played. Time slows down for the person: the ball rushes over the net,
+// bounces, and then creeps toward them for as long as their clock runs.
+import ../rules/contest { Phase }
+import ../rules/point { Flight, Point }
+import ./scene { Instant, Scene, bounce, short_reach }
+import ./space { blend }
+
+// The time constant of the ball's rush over the net.
+const rush_time = 330.0
+
+pub fn scene_of(phase: Phase) -> Scene {
+  match phase {
+    :choosing_serve(_) => scene.toss(:human, 0.0)
+    :playing(point) | :point_over(point) => {
+      if point.flight.is_struck() { in_flight(point) } else { in_windup(point) }
+    }
+  }
+}
+
+fn in_flight(point: Point) -> Scene {
+  flight = point.flight
+  is_slowed = point.rally.receiver() == :human and not flight.returns.is_empty()
+  progress = if point.is_over() {
+    scene.progress_after_miss(F64(flight.overtime()))
+  } else if is_slowed {
+    slowed_progress(flight)
+  } else {
+    flight.share_used()
+  }
+
+  reach = if is_slowed or flight.computer_reply is not none { 1.0 } else { short_reach }
+  index = point.rally.shots.size - 1
+  scene.at(point.rally, Instant { index, progress, since_hit: F64(flight.elapsed()), reach })
+}
+
+// A word has been chosen but not yet hit, so the ball is being tossed or is hurrying to the racket.
+fn in_windup(point: Point) -> Scene {
+  share = F64(point.flight.age) / F64(point.flight.windup)
+  answered = point.answered_flight else return scene.toss(point.rally.server, share)
+  instant = Instant {
+    index: point.rally.shots.size - 2,
+    progress: blend(slowed_progress(answered), 1.0, share),
+    since_hit: F64(answered.elapsed() + point.flight.age),
+  }
+
+  scene.at(point.rally, instant)
+}
+
+fn slowed_progress(flight: Flight) -> F64 {
+  rush = 1.0 - (-F64(flight.elapsed()) / rush_time).exp()
+  blend((bounce + 0.06) * rush, 1.0, flight.share_used())
+}
