@@ -24,3 +24,15 @@ button.primary { background: var(--ball); color: var(--ink); font-weight: 800 }
   height: 100dvh;
   background: var(--night);
 }
+
+.panel {
+  grid-area: panel;
+  display: flex;
+  flex-direction: column;
+  gap: 1.1rem;
+  padding: 1.4rem;
+  overflow-y: auto;
+}
+
+.panel > header { display: flex; align-items: center; gap: 0.25rem }
+.panel > header h1 { flex: 1; margin: 0; font-size: 1.1rem; font-style: italic; font-weight: 800 }

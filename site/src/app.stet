@@ -1,4 +1,6 @@
 import ./state/projector
+import ./state/session
+import ./views/match_screen { MatchScreen }
 import ./views/stage { Stage }
 
 // A stall in the browser shouldn't cost anyone their point, so a long gap counts as this much.
@@ -8,13 +10,34 @@ task keep_time {
   var last_frame = (await Window.next_frame()).to_int_clamped()
   loop {
     now = (await Window.next_frame()).to_int_clamped()
-    projector.advance(min(now - last_frame, longest_frame))
+    elapsed = min(now - last_frame, longest_frame)
+    projector.advance(elapsed)
+    session.advance(elapsed)
     last_frame = now
   }
 }
 
+fn press_key(event: KeyEvent) {
+  if event.ctrl or event.meta or event.alt or not session.accepts_letters { return }
+  key = event.key.lower_ascii()
+  if key == "backspace" {
+    session.erase_letter()
+  } else if key.size == 1 and key[0] is 'a'..='z' {
+    if not event.repeat { session.type_letter(key) }
+  } else {
+    return
+  }
+
+  event.prevent_default()
+}
+
 view Page() {
-  <main class="arena dark">
+  <main class="arena dark" on.keydown={press_key(event)}>
     <Stage/>
+    if session.current is some(current) {
+      <MatchScreen current={current}/>
+    } else {
+      <button class="primary" on.click={session.start(:rookie, :standard)}>"Play Pip"</button>
+    }
   </main>
 }

@@ -1,4 +1,62 @@
-import test_tabs { BrowserTab, TestColor, css }
+import test_tabs { BrowserTab, TestColor, becomes_true, css, open_tab, role, wait }
+import ./rules/dictionary { all_words }
+
+// A low frame rate makes the long waits quick.
+pub fn open_page(address: Str = "/") -> BrowserTab {
+  tab = open_tab(address)
+  tab.set_frame_rate(5)
+  tab
+}
+
+pub fn start_match() -> BrowserTab {
+  tab = open_page()
+  tab.click("Play Pip")
+  tab
+}
+
+pub fn text_of(tab: BrowserTab, selector: Str) -> Text { tab.texts(css(selector)).join(" | ") }
+
+pub fn type_word(tab: BrowserTab, text: Str) {
+  for letter in text.chars { tab.press("{letter}") }
+}
+
+// The listed rally's words, from the serve onward.
+pub fn rally_words(tab: BrowserTab) -> List<Text> {
+  tab.texts(css(".rally .letters")).map(text => text.replace(" ", "").lower_ascii()).reversed()
+}
+
+pub fn serve(tab: BrowserTab) { type_word(tab, tab.texts(css(".serve"))[0].lower_ascii()) }
+
+// Waits until the person has a ball to return, which gives true, or until the point is over.
+pub fn wait_for_turn(tab: BrowserTab) -> Bool {
+  expect becomes_true(10s, () => tab.count(css("[role=timer], .call-bar .primary")) > 0)
+  tab.count(role(:timer)) > 0
+}
+
+// Serves until the computer gets a ball back.
+pub fn serve_until_returned(tab: BrowserTab) {
+  loop {
+    serve(tab)
+    if wait_for_turn(tab) { return }
+    tab.click("Next point")
+  }
+}
+
+pub fn let_time_run_out(tab: BrowserTab) {
+  while tab.count(role(:timer)) > 0 { wait(2s) }
+  wait(1s)
+}
+
+pub fn changed_lanes(from: Str, to: Str) -> List<Int> {
+  [0, 1, 2, 3, 4].filter(i => from[i] != to[i])
+}
+
+pub fn ordinary_returns(played: [Text]) -> List<Text> {
+  ball = played[played.size - 1]
+  all_words
+    .map(entry => Text(entry))
+    .filter(entry => changed_lanes(ball, entry).size == 1 and not played.has(entry))
+}
 
 // The color of the action at a point in a lane. `down` and `lift` are shares of the canvas's
 // height. This works out the perspective for itself, so that it doesn't share a mistake with the

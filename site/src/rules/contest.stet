@@ -61,6 +61,11 @@ pub fn Contest.start_next_point(edit self) {
   }
 }
 
+// The point that's being played, or that has just ended.
+pub fn Contest.point(self) -> read Point? {
+  if @phase is :playing(point) | :point_over(point) { point } else { none }
+}
+
 // Whether it's the person's turn to type a word.
 pub fn Contest.awaits_human(self) -> Bool {
   match @phase {

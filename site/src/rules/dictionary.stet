@@ -48,4 +48,8 @@ pub fn Level.knows(self, entry: Word) -> Bool {
   first_level(entry) is some(first) and Int(first) <= Int(self)
 }
 
-pub fn Level.vocabulary(self) -> List<Word> { all_words.filter(entry => @knows(entry)) }
+fn Level.vocabulary(self) -> List<Word> { all_words.filter(entry => @knows(entry)) }
+
+const vocabulary_sizes = Level.all.map(level => level.vocabulary().size)
+
+pub fn Level.vocabulary_size(self) -> Int { vocabulary_sizes[Int(self)] }

@@ -38,6 +38,8 @@ pub fn Flight.elapsed(self) -> Int { max(@age - @windup, 0) }
 
 pub fn Flight.time_left(self) -> Int { max(@time_limit - @elapsed(), 0) }
 
+pub fn Flight.seconds_left(self) -> Int { @time_left().ceil_div(1000) }
+
 pub fn Flight.overtime(self) -> Int { max(@elapsed() - @time_limit, 0) }
 
 pub fn Flight.share_used(self) -> F64 { 1.0 - F64(@time_left()) / F64(@time_limit) }
@@ -58,6 +60,9 @@ pub fn Point.new(take serve: Rally, level: Level, pace: Pace, edit rng: Rng) -> 
 
 // When a point is over, whoever hit the last shot has won it.
 pub fn Point.is_over(self) -> Bool { @flight.time_left() == 0 }
+
+// This leaves out a shot that's still being wound up.
+pub fn Point.shots_struck(self) -> Int { @rally.shots.size - Int(not @flight.is_struck()) }
 
 pub fn Point.awaits_human(self) -> Bool {
   @rally.receiver() == :human

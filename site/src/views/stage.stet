@@ -4,7 +4,7 @@ import ../paint/action
 import ../paint/brush
 import ../paint/colors { venue_for }
 import ../paint/stadium
-import ../state/projector
+import ../state/picture
 
 // The crowd is hundreds of shapes, so this paints only when something has changed.
 fn keep_stadium_painted(canvas: HTMLCanvasElement) {
@@ -23,7 +23,7 @@ fn keep_action_painted(canvas: HTMLCanvasElement) {
   loop {
     _ = await Window.next_frame()
     blank = brush.prepare(canvas) else return
-    if projector.scene is some(scene) { action.paint(blank, scene, venue_for(:rookie)) }
+    if picture.scene is some(scene) { action.paint(blank, scene, venue_for(:rookie)) }
   }
 }
 

@@ -1,0 +1,69 @@
+import test_tabs { role, wait }
+import ./helpers {
+  changed_lanes, colored_letters, far_court, let_time_run_out, lit_lanes, ordinary_returns,
+  rally_words, serve, serve_until_returned, start_match, text_of, type_word,
+}
+
+with test_tabs
+
+test "a serve is typed or picked from the three on offer" {
+  tab = start_match()
+  offers = tab.texts(test_tabs.css(".serve"))
+  expect offers.size == 3
+  type_word(tab, "zebra")
+  expect text_of(tab, "#detail") == "ZEBRA isn't one of your three serves."
+  tab.click(offers[2])
+  wait(1200ms)
+  expect rally_words(tab) == [offers[2].lower_ascii()]
+  expect text_of(tab, "#detail") == "It's straight at Pip."
+}
+
+test "the clock starts from the length of the run, and a return flies down its letter's lane" {
+  tab = start_match()
+  serve_until_returned(tab)
+  played = rally_words(tab)
+  run = (changed_lanes(played[0], played[1])[0] - 2).abs()
+  expect tab.texts(role(:timer)) == ["{20 - 3 * run} s"]
+  wait(3s)
+  expect tab.texts(role(:timer)) == ["{17 - 3 * run} s"]
+
+  reply = ordinary_returns(played)[0]
+  type_word(tab, reply.upper_ascii())
+  wait(800ms)
+  expect rally_words(tab) == played + [reply]
+  expect lit_lanes(tab, far_court) == changed_lanes(played[1], reply)
+  expect colored_letters(tab) == changed_lanes(played[1], reply)
+}
+
+test "a refused word costs only time, and a slip can be erased" {
+  tab = start_match()
+  serve_until_returned(tab)
+  played = rally_words(tab)
+  type_word(tab, "qqqqq")
+  expect text_of(tab, "#detail") == "QQQQQ isn't in the word book."
+  type_word(tab, "zebra")
+  expect text_of(tab, "#detail") == "ZEBRA changes more than one letter."
+  type_word(tab, played[0])
+  expect text_of(tab, "#detail") == "{played[0].upper_ascii()} has been played in this rally."
+
+  reply = ordinary_returns(played)[0]
+  for key in ["q", "backspace", "backspace", "7", "ctrl+b", "enter"] { tab.press(key) }
+  type_word(tab, reply)
+  expect text_of(tab, "#headline") == "You hit {reply.upper_ascii()}"
+}
+
+test "running out of time loses the point, and a half-typed word doesn't spoil the next one" {
+  tab = start_match()
+  serve_until_returned(tab)
+  missed = ordinary_returns(rally_words(tab))[0].upper_ascii()
+  type_word(tab, "qq")
+  let_time_run_out(tab)
+  expect text_of(tab, "#headline") == "Point to Pip"
+  expect text_of(tab, "#detail").starts_with("Out of time. You could have played {missed}")
+  expect text_of(tab, ".points") == "15 | 0"
+
+  type_word(tab, "qq")
+  tab.press("enter")
+  serve(tab)
+  expect text_of(tab, "#headline").starts_with("You hit")
+}

@@ -1,0 +1,61 @@
+// The match that's being played, and the word that's being typed.
+import ../rules/commentary
+import ../rules/contest { Contest }
+import ../rules/dictionary { Level }
+import ../rules/timing { Pace }
+import ../rules/word { Word }
+
+// A word that was refused, and how long ago.
+pub data Fault { attempt: Word, message: Text, age: Int = 0 }
+
+pub var current: Contest? = none
+pub var typed = ""
+pub var fault: Fault? = none
+
+pub live accepts_letters = @current?.awaits_human() else false
+
+pub fn start(level: Level, pace: Pace) {
+  @current = Contest(level, pace, Random.below(1 << 48))
+  clear_entry()
+}
+
+pub fn advance(elapsed: Int) {
+  if edit @current is some(playing) { playing.advance(elapsed) }
+  if edit @fault is some(latest) { latest.age += elapsed }
+  if not @accepts_letters { clear_entry() }
+}
+
+pub fn start_next_point() {
+  if edit @current is some(playing) { playing.start_next_point() }
+}
+
+// The fifth letter plays the word, since every moment counts.
+pub fn type_letter(letter: Str) {
+  if not @accepts_letters { return }
+  @typed.add(letter)
+  if Word.of(copy @typed) is some(attempt) { play(attempt) }
+}
+
+pub fn erase_letter() { @typed.truncate(max(@typed.size - 1, 0)) }
+
+pub fn play(attempt: Word) {
+  clear_entry()
+  if try_playing(attempt) is some(message) { @fault = Fault { attempt, message } }
+}
+
+// Gives the reason, if the word is refused.
+fn try_playing(attempt: Word) -> Text? {
+  edit playing = @current else return none
+  if playing.phase is :choosing_serve(_) {
+    if playing.serve(attempt) { return none }
+    return "{attempt.upper_ascii()} isn't one of your three serves."
+  }
+
+  playing.answer(attempt) catch refusal { return commentary.explain_refusal(refusal, attempt) }
+  none
+}
+
+fn clear_entry() {
+  @typed = ""
+  @fault = none
+}

@@ -1,0 +1,43 @@
+// The bar below the court, which says what's happening and what to do next.
+import ../rules/commentary
+import ../rules/contest { Contest }
+import ../state/session
+
+// Someone who is still typing as the point ends shouldn't skip its result by accident.
+const time_before_next_point = 700
+
+pub view CallBar(current: Contest) {
+  live call = commentary.describe(current)
+
+  <section class="call-bar" aria-label="Umpire">
+    <div role="status">
+      <h2 id="headline">{@call.headline}</h2>
+      <p id="detail" class.fault={session.fault is not none}>
+        {session.fault?.message else @call.detail}
+      </p>
+    </div>
+    <div class="choices">
+      match current.phase {
+        :choosing_serve(offers) => {
+          for offer in offers key offer.ball().word {
+            served = offer.ball().word
+            <button class="serve" on.click={session.play(served)}>{served.upper_ascii()}</button>
+          }
+        }
+        :playing(point) => {
+          seconds = point.flight.seconds_left()
+          if point.awaits_human() {
+            <p role="timer" class.fault={seconds <= 3}>"{seconds} s"</p>
+          }
+        }
+        :point_over(point) => {
+          if point.flight.overtime() >= time_before_next_point {
+            <button class="primary" autofocus on.click={session.start_next_point()}>
+              "Next point"
+            </button>
+          }
+        }
+      }
+    </div>
+  </section>
+}

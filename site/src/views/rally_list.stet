@@ -1,0 +1,43 @@
+import ../paint/colors { lane_colors }
+import ../rules/rally { Rally }
+
+// The first `shown` words of a rally, with the latest on top.
+pub view RallyList(played: Rally, shown: Int, opponent: Str) {
+  <section class="rally" aria-label="Rally">
+    <h2>"Rally · {shown.with_noun("shot", "shots")}"</h2>
+    <ol reversed>
+      for index in reverse 0..shown {
+        shot = played.shots[index]
+        <li>
+          <span class="hitter">
+            if played.hitter(index) == :human { "You" } else { {opponent} }
+          </span>
+          <Letters text={shot.word} before={played.shots[max(index - 1, 0)].word}/>
+          <span class="note" class.tweener={shot.stroke == :tweener}>
+            {describe_shot(played, index)}
+          </span>
+        </li>
+      }
+    </ol>
+  </section>
+}
+
+fn describe_shot(played: Rally, index: Int) -> Text {
+  match played.shots[index].stroke {
+    :serve => "serve"
+    :tweener => "tweener"
+    :ordinary if played.run_for(index) == 0 => "no run"
+    :ordinary => "{played.run_for(index)}-lane run"
+  }
+}
+
+// A word, in which each letter that differs from the word before has its lane's color.
+pub view Letters(text: Str, before: Str) {
+  <span class="letters" role="img" aria-label={text}>
+    for lane, letter in text.upper_ascii().bytes key lane {
+      <b class.changed={text[lane] != before[lane]} style.--lane={lane_colors[lane]}>
+        "{Char(letter)}"
+      </b>
+    }
+  </span>
+}
