@@ -64,15 +64,22 @@ pub fn ordinary_returns(played: [Text]) -> List<Text> {
 fn color_in_lane(tab: BrowserTab, lane: Int, down: F64, lift: F64 = 0.0) -> TestColor {
   box = tab.bounding_box(css("#action"))
   lane_width = box.height * (0.07 + 0.13 * down)
-  x = box.width / 2.0 + (F64(lane) - 2.33) * lane_width
+  x = box.width / 2.0 + (F64(lane) - 2.28) * lane_width
   tab.color_at(css("#action"), x, box.height * (down - lift))
 }
 
+// These are clear of the players, who would otherwise be taken for a lit lane.
 pub const far_court = 0.4
-pub const near_court = 0.72
+pub const near_court = 0.66
 
 pub fn lit_lanes(tab: BrowserTab, down: F64) -> List<Int> {
   [0, 1, 2, 3, 4].filter(lane => color_in_lane(tab, lane, down).a > 100)
+}
+
+// The lanes that have a typed letter below the net.
+pub fn typed_lanes(tab: BrowserTab) -> List<Int> {
+  dark = TestColor { r: 0x10, g: 0x1a, b: 0x2b, a: 0xff }
+  [0, 1, 2, 3, 4].filter(lane => color_in_lane(tab, lane, 0.575, lift: -0.04) == dark)
 }
 
 // The lanes whose letter on the net isn't white.

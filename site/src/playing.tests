@@ -1,7 +1,7 @@
 import test_tabs { role, wait }
 import ./helpers {
   changed_lanes, colored_letters, far_court, let_time_run_out, lit_lanes, ordinary_returns,
-  rally_words, serve, serve_until_returned, start_match, text_of, type_word,
+  rally_words, serve, serve_until_returned, start_match, text_of, typed_lanes, type_word,
 }
 
 with test_tabs
@@ -66,4 +66,15 @@ test "running out of time loses the point, and a half-typed word doesn't spoil t
   tab.press("enter")
   serve(tab)
   expect text_of(tab, "#headline").starts_with("You hit")
+}
+
+test "letters show on the court as they're typed, and a refused word soon clears" {
+  tab = start_match()
+  type_word(tab, "qqq")
+  tab.press("backspace")
+  wait(400ms)
+  expect typed_lanes(tab) == [0, 1]
+  type_word(tab, "qqq")
+  wait(1s)
+  expect typed_lanes(tab) == []
 }

@@ -1,19 +1,22 @@
 // Everything that moves, painted from the back of the court to the front.
 import browser
 import math { tau }
+import ../scene/entry { Entry }
 import ../scene/scene { Scene, baseline }
 import ../scene/space { Spot, ease, lane_center, net_depth }
 import ./brush { Brush }
 import ./colors { Venue, ball_yellow, chalk, ink, lane_colors }
+import ./guides
 import ./letters
 import ./player
 
 const ball_radius = 10.0
 
-pub fn paint(brush: Brush, scene: Scene, venue: Venue) {
+pub fn paint(brush: Brush, scene: Scene, venue: Venue, entry: Entry?) {
   ball = scene.trail[0]
   is_tweener = scene.shot?.stroke == :tweener
   light_lane(brush, scene)
+  if entry is some(shown) { guides.paint_on_court(brush, shown) }
   if is_tweener { paint_sparks(brush, scene) }
   brush.at(Spot { ..ball, height: 0.0 }, () => brush.oval(0.0, 0.0, ball_radius, 4.0, "#0005"))
   if ball.depth > 1.0 { paint_ball(brush, scene) }
@@ -23,6 +26,7 @@ pub fn paint(brush: Brush, scene: Scene, venue: Venue) {
   letters.paint_word(brush, scene)
   player.paint(brush, :human, scene.human, player.human_kit)
   if ball.depth <= net_depth { paint_ball(brush, scene) }
+  if entry?.turn is some(turn) { guides.paint_in_air(brush, scene, turn) }
   if is_tweener { paint_tweener_banner(brush, scene) }
 }
 

@@ -37,4 +37,4 @@ pub fn paint_word(brush: Brush, scene: Scene) {
   }
 }
 
-fn capital(text: Str, lane: Lane) -> Text { "{Char(text[lane])}".upper_ascii() }
+pub fn capital(text: Str, lane: Lane) -> Text { "{Char(text[lane])}".upper_ascii() }

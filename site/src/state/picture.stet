@@ -1,10 +1,26 @@
 // What the court shows, which is the match if there is one, and otherwise a replay.
+import ../scene/entry { Entry, turn_of }
 import ../scene/live_play
 import ./projector
 import ./session
+
+// A refused word stays on the court for this long, unless another is begun.
+const refusal_time = 500
 
 pub live scene = if session.current is some(current) {
   some(live_play.scene_of(current.phase))
 } else {
   projector.scene
+}
+
+pub live entry = current_entry()
+
+fn current_entry() -> Entry? {
+  if not session.accepts_letters { return none }
+  turn = (try session.current).point().map(point => turn_of(point))
+  if session.fault is some(fault) and fault.age < refusal_time and session.typed.is_empty() {
+    return Entry { typed: fault.attempt, since_refused: F64(fault.age), turn }
+  }
+
+  Entry { typed: session.typed, turn }
 }

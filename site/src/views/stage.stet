@@ -23,7 +23,9 @@ fn keep_action_painted(canvas: HTMLCanvasElement) {
   loop {
     _ = await Window.next_frame()
     blank = brush.prepare(canvas) else return
-    if picture.scene is some(scene) { action.paint(blank, scene, venue_for(:rookie)) }
+    if picture.scene is some(scene) {
+      action.paint(blank, scene, venue_for(:rookie), picture.entry)
+    }
   }
 }
 
