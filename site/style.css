@@ -4,6 +4,7 @@
 
 :root {
   --font-sans: "Avenir Next", "Segoe UI", "Helvetica Neue", Arial, sans-serif;
+  --font-size: 0.95rem;
   --radius: 10px;
   --night: #0b1320;
   --panel: #162235;

@@ -1,5 +1,6 @@
 import ./state/projector
 import ./state/session
+import ./views/lobby { Lobby }
 import ./views/match_screen { MatchScreen }
 import ./views/stage { Stage }
 
@@ -37,7 +38,7 @@ view Page() {
     if session.current is some(current) {
       <MatchScreen current={current}/>
     } else {
-      <button class="primary" on.click={session.start(:rookie, :standard)}>"Play Pip"</button>
+      <Lobby/>
     }
   </main>
 }

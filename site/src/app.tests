@@ -1,5 +1,7 @@
 import test_tabs { css, open_tab, wait }
-import ./helpers { colored_letters, far_court, lit_lanes, near_court }
+import ./helpers {
+  colored_letters, far_court, lit_lanes, near_court, open_page, serve_until_returned, text_of,
+}
 
 with test_tabs
 
@@ -24,4 +26,24 @@ test "the exhibition colors each changed letter, and lights its lane on the rece
   wait(1100ms)
   expect colored_letters(tab) == [2]
   expect lit_lanes(tab, near_court) == [] and lit_lanes(tab, far_court) == [2]
+}
+
+test "the chosen opponent and pace are remembered, and are the ones played" {
+  tab = open_page()
+  expect text_of(tab, ".paces small") == "20 seconds if you needn't move, 8 to cross the court."
+  tab.click(css("button", showing: "Lexi"))
+  tab.click("Relaxed")
+  tab.reload()
+  expect text_of(tab, ".paces small") == "40 seconds if you needn't move, 16 to cross the court."
+  tab.click("Play Lexi")
+  expect text_of(tab, ".line small") == "Legend · 4,930 words | Any word in the book"
+  serve_until_returned(tab)
+  played = helpers.rally_words(tab)
+  run = (helpers.changed_lanes(played[0], played[1])[0] - 2).abs()
+  expect text_of(tab, "[role=timer]") == "{40 - 6 * run} s"
+}
+
+test "each opponent shows its level and the size of its vocabulary" {
+  expect open_page().texts(css(".opponents small"))
+    == ["Rookie · 1,216 words", "Club · 2,248 words", "Pro · 3,563 words", "Legend · 4,930 words"]
 }

@@ -1,11 +1,14 @@
 // What the court shows, which is the match if there is one, and otherwise a replay.
 import ../scene/entry { Entry, turn_of }
 import ../scene/live_play
+import ./profile
 import ./projector
 import ./session
 
 // A refused word stays on the court for this long, unless another is begun.
 const refusal_time = 500
+
+pub live level = session.current?.level else profile.level
 
 pub live scene = if session.current is some(current) {
   some(live_play.scene_of(current.phase))

@@ -4,17 +4,25 @@ import ../paint/action
 import ../paint/brush
 import ../paint/colors { venue_for }
 import ../paint/stadium
+import ../rules/dictionary { Level }
 import ../state/picture
+
+data Backdrop { size: (Int, Int), pixel_ratio: F64, level: Level }
 
 // The crowd is hundreds of shapes, so this paints only when something has changed.
 fn keep_stadium_painted(canvas: HTMLCanvasElement) {
-  var painted = (0, 0, 0.0)
+  var painted: Backdrop? = none
   loop {
     _ = await Window.next_frame()
-    wanted = (canvas.client_width, canvas.client_height, window.device_pixel_ratio)
+    wanted = Backdrop {
+      size: (canvas.client_width, canvas.client_height),
+      pixel_ratio: window.device_pixel_ratio,
+      level: picture.level,
+    }
+
     if wanted == painted { continue }
     blank = brush.prepare(canvas) else return
-    stadium.paint(blank, venue_for(:rookie), 0.0)
+    stadium.paint(blank, venue_for(picture.level), 0.0)
     painted = wanted
   }
 }
@@ -24,7 +32,7 @@ fn keep_action_painted(canvas: HTMLCanvasElement) {
     _ = await Window.next_frame()
     blank = brush.prepare(canvas) else return
     if picture.scene is some(scene) {
-      action.paint(blank, scene, venue_for(:rookie), picture.entry)
+      action.paint(blank, scene, venue_for(picture.level), picture.entry)
     }
   }
 }

@@ -1,0 +1,55 @@
+// The first screen, where the person picks an opponent.
+import ../rules/commentary { opponent_name }
+import ../rules/dictionary { Level }
+import ../rules/timing { Pace, human_time }
+import ../rules/word { lane_count }
+import ../state/profile
+import ../state/session
+import ./rally_list { Letters }
+import ./scoreboard { describe_level }
+
+pub view Lobby() {
+  <aside class="panel">
+    <h1><span>"Five Lane"</span> " Word Tennis"</h1>
+    <div class="example">
+      <Letters text="stare" before="stare"/>
+      "→"
+      <Letters text="start" before="stare"/>
+    </div>
+    <p>
+      "Type a word that's one letter different. The ball flies down that letter's lane, and the "
+      "farther your opponent runs, the less time they get."
+    </p>
+    <Opponents/>
+    <Paces/>
+    <button class="primary play" autofocus on.click={session.start(profile.level, profile.pace)}>
+      "Play {opponent_name(profile.level)}"
+    </button>
+  </aside>
+}
+
+view Opponents() {
+  <div class="opponents" role="group" aria-label="Opponent">
+    for level in Level.all {
+      <button aria-pressed={level == profile.level} on.click={profile.choose_level(level)}>
+        <strong>{opponent_name(level)}</strong>
+        <small>{describe_level(level)}</small>
+      </button>
+    }
+  </div>
+}
+
+view Paces() {
+  <div class="paces" role="group" aria-label="Pace">
+    for pace in Pace.all {
+      <button aria-pressed={pace == profile.pace} on.click={profile.choose_pace(pace)}>
+        {pace.title}
+      </button>
+    }
+    <small>
+      "{seconds_for(0)} seconds if you needn't move, {seconds_for(lane_count - 1)} to cross the court."
+    </small>
+  </div>
+}
+
+fn seconds_for(run: Int) -> Int { human_time(run, profile.pace).ceil_div(1000) }
