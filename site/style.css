@@ -37,3 +37,15 @@ button.primary { background: var(--ball); color: var(--ink); font-weight: 800 }
 
 .panel > header { display: flex; align-items: center; gap: 0.25rem }
 .panel > header h1 { flex: 1; margin: 0; font-size: 1.1rem; font-style: italic; font-weight: 800 }
+
+.banner {
+  margin: 0;
+  font-size: 1.9rem;
+  font-style: italic;
+  font-weight: 800;
+  line-height: 1;
+  text-transform: uppercase;
+}
+
+.buttons { display: flex; gap: 0.4rem }
+.buttons > button { flex: 1 1 auto; min-height: 2.6rem }

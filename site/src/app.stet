@@ -1,7 +1,9 @@
+import ./state/navigation
 import ./state/projector
 import ./state/session
 import ./views/lobby { Lobby }
 import ./views/match_screen { MatchScreen }
+import ./views/results { Results }
 import ./views/stage { Stage }
 
 // A stall in the browser shouldn't cost anyone their point, so a long gap counts as this much.
@@ -35,10 +37,10 @@ fn press_key(event: KeyEvent) {
 view Page() {
   <main class="arena dark" on.keydown={press_key(event)}>
     <Stage/>
-    if session.current is some(current) {
-      <MatchScreen current={current}/>
-    } else {
-      <Lobby/>
+    match navigation.screen {
+      :lobby => <Lobby/>
+      :court => if session.current is some(current) { <MatchScreen current={current}/> }
+      :results => if session.current is some(finished) { <Results finished={finished}/> }
     }
   </main>
 }

@@ -10,8 +10,8 @@ pub fn Tally.get(self, side: Side) -> Int {
   if side == :human { @human } else { @computer }
 }
 
-pub fn Tally.add_one(edit self, side: Side) {
-  if side == :human { @human += 1 } else { @computer += 1 }
+pub fn Tally.add(edit self, side: Side, amount: Int) {
+  if side == :human { @human += amount } else { @computer += amount }
 }
 
 fn Tally.lead(self, side: Side) -> Int { @get(side) - @get(side.other()) }
@@ -25,9 +25,9 @@ pub type Score { pub readonly games: Tally = Tally {}, pub readonly points: Tall
 pub fn Score.new() -> Score { Score {} }
 
 pub fn Score.award_point(edit self, side: Side) {
-  @points.add_one(side)
+  @points.add(side, 1)
   if takes_game(@points, side) {
-    @games.add_one(side)
+    @games.add(side, 1)
     @points = Tally {}
   }
 }

@@ -43,6 +43,7 @@ pub data Scene {
   computer: Figure = Figure {},
   // The ball, followed by the places where it has just been.
   trail: List<Spot>,
+  shots_struck: Int = 0,
   shot: Shot? = none,
   previous_word: Text = "",
   receiver: Side,
@@ -69,6 +70,7 @@ pub fn at(rally: Rally, instant: Instant) -> Scene {
     human,
     computer,
     trail,
+    shots_struck: index + 1,
     shot: rally.shots[index],
     previous_word: rally.shots.get(index - 1)?.word else "",
     receiver: rally.hitter(index + 1),

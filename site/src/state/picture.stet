@@ -1,6 +1,7 @@
-// What the court shows, which is the match if there is one, and otherwise a replay.
+// What the court shows, which is the match while it's being played, and otherwise a replay.
 import ../scene/entry { Entry, turn_of }
 import ../scene/live_play
+import ./navigation
 import ./profile
 import ./projector
 import ./session
@@ -10,8 +11,8 @@ const refusal_time = 500
 
 pub live level = session.current?.level else profile.level
 
-pub live scene = if session.current is some(current) {
-  some(live_play.scene_of(current.phase))
+pub live scene = if navigation.screen == :court and session.current is some(current) {
+  live_play.scene_of(current.phase)
 } else {
   projector.scene
 }

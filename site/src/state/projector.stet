@@ -5,15 +5,18 @@ import ../scene/replay
 
 const exhibition_text = "human-score-store-stare-start-tarts-carts-cards-wards-words"
 
-pub var rally: Rally? = exhibition()
+pub var rally = exhibition()
 var time = 0
 
-pub live scene = @rally.map(shown => replay.scene_at(shown, @time))
+pub live scene = replay.scene_at(@rally, @time)
 
 pub fn exhibition() -> Rally {
   highlight.parse(exhibition_text) else panic("the exhibition breaks a rule")
 }
 
-pub fn advance(elapsed: Int) {
-  if @rally is some(shown) { @time = (@time + elapsed) % replay.duration(shown) }
+pub fn show(take shown: Rally) {
+  @rally = shown
+  @time = 0
 }
+
+pub fn advance(elapsed: Int) { @time = (@time + elapsed) % replay.duration(@rally) }

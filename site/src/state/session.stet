@@ -19,6 +19,8 @@ pub fn start(level: Level, pace: Pace) {
   clear_entry()
 }
 
+pub fn end() { @current = none }
+
 pub fn advance(elapsed: Int) {
   if edit @current is some(playing) { playing.advance(elapsed) }
   if edit @fault is some(latest) { latest.age += elapsed }

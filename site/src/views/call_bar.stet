@@ -1,6 +1,7 @@
 // The bar below the court, which says what's happening and what to do next.
 import ../rules/commentary
 import ../rules/contest { Contest }
+import ../state/navigation
 import ../state/session
 
 // Someone who is still typing as the point ends shouldn't skip its result by accident.
@@ -32,12 +33,20 @@ pub view CallBar(current: Contest) {
         }
         :point_over(point) => {
           if point.flight.overtime() >= time_before_next_point {
-            <button class="primary" autofocus on.click={session.start_next_point()}>
-              "Next point"
-            </button>
+            <ContinueButton is_match_over={current.score.winner() is not none}/>
           }
         }
       }
     </div>
   </section>
+}
+
+view ContinueButton(is_match_over: Bool) {
+  if is_match_over {
+    <button class="primary" autofocus on.click={navigation.show_results()}>
+      "See the best rally"
+    </button>
+  } else {
+    <button class="primary" autofocus on.click={session.start_next_point()}>"Next point"</button>
+  }
 }

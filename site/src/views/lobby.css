@@ -1,14 +1,6 @@
 .panel { gap: 0.9rem }
 
-h1 {
-  margin: 0;
-  font-size: 2.4rem;
-  font-style: italic;
-  font-weight: 800;
-  line-height: 1;
-  text-transform: uppercase;
-}
-
+h1.banner { font-size: 2.4rem }
 h1 span { display: block; color: var(--ball) }
 p { margin: 0 }
 small { color: var(--muted-foreground); font-weight: 400 }

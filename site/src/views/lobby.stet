@@ -3,14 +3,14 @@ import ../rules/commentary { opponent_name }
 import ../rules/dictionary { Level }
 import ../rules/timing { Pace, human_time }
 import ../rules/word { lane_count }
+import ../state/navigation
 import ../state/profile
-import ../state/session
 import ./rally_list { Letters }
 import ./scoreboard { describe_level }
 
 pub view Lobby() {
   <aside class="panel">
-    <h1><span>"Five Lane"</span> " Word Tennis"</h1>
+    <h1 class="banner"><span>"Five Lane"</span> " Word Tennis"</h1>
     <div class="example">
       <Letters text="stare" before="stare"/>
       "→"
@@ -22,7 +22,7 @@ pub view Lobby() {
     </p>
     <Opponents/>
     <Paces/>
-    <button class="primary play" autofocus on.click={session.start(profile.level, profile.pace)}>
+    <button class="primary play" autofocus on.click={navigation.start_match()}>
       "Play {opponent_name(profile.level)}"
     </button>
   </aside>

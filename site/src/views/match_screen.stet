@@ -10,6 +10,7 @@ pub view MatchScreen(current: Contest) {
     <Scoreboard score={current.score} level={current.level}/>
     if current.point() is some(point) {
       <RallyList
+        title="This rally"
         played={point.rally}
         shown={point.shots_struck()}
         opponent={opponent_name(current.level)}

@@ -2,9 +2,9 @@ import ../paint/colors { lane_colors }
 import ../rules/rally { Rally }
 
 // The first `shown` words of a rally, with the latest on top.
-pub view RallyList(played: Rally, shown: Int, opponent: Str) {
+pub view RallyList(title: Str, played: Rally, shown: Int, opponent: Str) {
   <section class="rally" aria-label="Rally">
-    <h2>"Rally · {shown.with_noun("shot", "shots")}"</h2>
+    <h2>{title}</h2>
     <ol reversed>
       for index in reverse 0..shown {
         shot = played.shots[index]

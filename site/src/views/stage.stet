@@ -31,9 +31,7 @@ fn keep_action_painted(canvas: HTMLCanvasElement) {
   loop {
     _ = await Window.next_frame()
     blank = brush.prepare(canvas) else return
-    if picture.scene is some(scene) {
-      action.paint(blank, scene, venue_for(picture.level), picture.entry)
-    }
+    action.paint(blank, picture.scene, venue_for(picture.level), picture.entry)
   }
 }
 

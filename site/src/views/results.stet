@@ -1,0 +1,43 @@
+// The end of a match, while its best rally is replayed on the court.
+import ../rules/commentary { opponent_name }
+import ../rules/contest { Contest }
+import ../rules/score { Tally }
+import ../rules/statistics { Statistics }
+import ../state/navigation
+import ./replay { ReplayBadge, ReplayedWords }
+
+pub view Results(finished: Contest) {
+  live totals = Statistics(finished.finished_rallies)
+
+  <ReplayBadge/>
+  <aside class="panel">
+    <h1 class="banner">{verdict(finished)}</h1>
+    <dl>
+      <Figure label="Points won" tally={@totals.points}/>
+      <Figure label="Lanes run" tally={@totals.lanes_run}/>
+      <Figure label="Tweeners" tally={@totals.tweeners}/>
+    </dl>
+    <div class="buttons">
+      <button class="primary" autofocus on.click={navigation.start_rematch()}>"Rematch"</button>
+      <button on.click={navigation.show_lobby()}>"Change opponent"</button>
+    </div>
+    <ReplayedWords opponent={opponent_name(finished.level)}/>
+  </aside>
+}
+
+fn verdict(finished: Contest) -> Text {
+  games = finished.score.games
+  opponent = opponent_name(finished.level)
+  if finished.score.winner() == :human {
+    "You beat {opponent} {games.human}–{games.computer}"
+  } else {
+    "{opponent} wins {games.computer}–{games.human}"
+  }
+}
+
+view Figure(label: Str, tally: Tally) {
+  <div>
+    <dt>{label}</dt>
+    <dd><strong>"{tally.human}"</strong> " to {tally.computer}"</dd>
+  </div>
+}

@@ -1,0 +1,74 @@
+import test_tabs { BrowserTab, becomes_true, css, wait }
+import ./helpers {
+  changed_lanes, let_time_run_out, open_page, ordinary_returns, rally_words, serve, start_match,
+  text_of, type_word, wait_for_turn,
+}
+
+with test_tabs
+
+// Returns the point's words. Someone who is trying plays the rarest return of every ball.
+fn play_point(tab: BrowserTab, is_trying: Bool) -> List<Text> {
+  if tab.count(css(".serve")) > 0 { serve(tab) }
+  while wait_for_turn(tab) {
+    if is_trying and ordinary_returns(rally_words(tab)).last() is some(reply) {
+      type_word(tab, reply)
+    } else {
+      let_time_run_out(tab)
+    }
+  }
+
+  rally_words(tab)
+}
+
+fn count_anagrams(words: [Text]) -> Int {
+  var count = 0
+  for i in 1..words.size { count += Int(changed_lanes(words[i - 1], words[i]).size > 1) }
+  count
+}
+
+test "a match ends with its figures and a replay of its best rally" {
+  set_time_limit(180s)
+  tab = start_match()
+  var best = List<Text>(), won = 0, lost = 0
+  loop {
+    words = play_point(tab, true)
+    if words.size + 2 * count_anagrams(words) > best.size + 2 * count_anagrams(best) {
+      best = words
+    }
+
+    if text_of(tab, "#headline").ends_with("to you") { won += 1 } else { lost += 1 }
+    if text_of(tab, "#headline").starts_with("Match") { break }
+    tab.press("enter")
+  }
+
+  expect text_of(tab, ".games") == "0 | 2"
+  tab.click("See the best rally")
+  expect text_of(tab, "h1").lower_ascii() == "you beat pip 2–0"
+  expect tab.texts(css("dd"))[0] == "{won} to {lost}"
+  wait(1200ms)
+  expect rally_words(tab) == best[..1]
+  expect becomes_true(60s, () => rally_words(tab) == best)
+
+  tab.click("Rematch")
+  expect text_of(tab, ".games") == "0 | 0" and text_of(tab, "#headline") == "Your serve"
+}
+
+test "someone who never returns the ball loses both games" {
+  set_time_limit(180s)
+  tab = open_page()
+  tab.click(css("button", showing: "Lexi"))
+  tab.click("Quick")
+  tab.click("Play Lexi")
+  var calls = List<Text>()
+  for _ in 0..8 {
+    _ = play_point(tab, false)
+    calls.push("{text_of(tab, "#headline")}, {text_of(tab, "#stakes")}")
+    tab.press("enter")
+  }
+
+  expect calls[2..4] == ["Point to Lexi, Break point", "Game to Lexi, First to 2 games"]
+  expect calls[6] == "Point to Lexi, Match point"
+  expect text_of(tab, "h1").lower_ascii() == "lexi wins 2–0"
+  tab.click("Change opponent")
+  expect tab.is_visible("Play Lexi")
+}
