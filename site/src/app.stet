@@ -1,8 +1,10 @@
+import widgets/toasts
 import ./state/navigation
 import ./state/projector
 import ./state/session
 import ./views/lobby { Lobby }
 import ./views/match_screen { MatchScreen }
+import ./views/replay { ReplayScreen }
 import ./views/results { Results }
 import ./views/stage { Stage }
 
@@ -41,6 +43,9 @@ view Page() {
       :lobby => <Lobby/>
       :court => if session.current is some(current) { <MatchScreen current={current}/> }
       :results => if session.current is some(finished) { <Results finished={finished}/> }
+      :personal_best => <ReplayScreen title="Your best rally" person="You"/>
+      :shared_rally => <ReplayScreen title="A friend's rally" person="Friend"/>
     }
+    <toasts.ToastList/>
   </main>
 }

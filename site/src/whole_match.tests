@@ -51,6 +51,12 @@ test "a match ends with its figures and a replay of its best rally" {
 
   tab.click("Rematch")
   expect text_of(tab, ".games") == "0 | 0" and text_of(tab, "#headline") == "Your serve"
+
+  // The win and the rally are still there on the next visit.
+  tab.reload()
+  expect text_of(tab, "button:has(.trophy) strong") == "Pip"
+  tab.click("Your best rally: {best.size} shots")
+  expect becomes_true(5s, () => rally_words(tab) == best[..2])
 }
 
 test "someone who never returns the ball loses both games" {
@@ -70,5 +76,5 @@ test "someone who never returns the ball loses both games" {
   expect calls[6] == "Point to Lexi, Match point"
   expect text_of(tab, "h1").lower_ascii() == "lexi wins 2–0"
   tab.click("Change opponent")
-  expect tab.is_visible("Play Lexi")
+  expect tab.is_visible("Play Lexi") and tab.count(css(".trophy")) == 0
 }

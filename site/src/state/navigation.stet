@@ -1,13 +1,17 @@
 // Which screen is showing, and the moves from one to another.
+import router
+import widgets/toasts
+import ../rules/highlight
 import ./profile
 import ./projector
 import ./session
 
-pub type Screen = lobby | court | results
+pub type Screen = lobby | court | results | personal_best | shared_rally
 
 pub var screen = Screen.lobby
 
 pub fn show_lobby() {
+  if @screen == :shared_rally { router.replace("?") }
   session.end()
   projector.show(projector.exhibition())
   @screen = :lobby
@@ -29,4 +33,19 @@ pub fn show_results() {
   best = session.current?.best_rally() else return
   projector.show(best)
   @screen = :results
+}
+
+pub fn show_personal_best() {
+  projector.show(profile.best_rally else return)
+  @screen = :personal_best
+}
+
+task open_shared_rally {
+  text = router.query("rally") else return
+  if highlight.parse(text) is some(shared) {
+    projector.show(shared)
+    @screen = :shared_rally
+  } else {
+    toasts.show("That link doesn't hold a legal rally.", kind: :warning)
+  }
 }

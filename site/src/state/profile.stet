@@ -2,16 +2,39 @@
 import json { Json }
 import storage
 import ../rules/dictionary { Level }
+import ../rules/highlight
+import ../rules/rally { Rally }
 import ../rules/timing { Pace }
 
-data Profile { level: Level = :rookie, pace: Pace = :standard }
+data Profile {
+  level: Level = :rookie,
+  pace: Pace = :standard,
+  beaten: List<Level> = [],
+  // This is as `highlight.write` gives it.
+  best_rally: Text = "",
+}
+
 Profile is Json
 
 live saved = storage.slot("profile", Profile {})
 
 pub live level = @saved.value.level
 pub live pace = @saved.value.pace
+pub live beaten = @saved.value.beaten
+pub live best_rally = highlight.parse(@saved.value.best_rally)
 
 pub fn choose_level(chosen: Level) { @saved.change(it => it.level = chosen) }
 
 pub fn choose_pace(chosen: Pace) { @saved.change(it => it.pace = chosen) }
+
+pub fn record_rally(finished: Rally) {
+  @saved.change(it => {
+    if highlight.beats(finished, highlight.parse(it.best_rally)) {
+      it.best_rally = highlight.write(finished)
+    }
+  })
+}
+
+pub fn record_win(against: Level) {
+  @saved.change(it => if not it.beaten.has(against) { it.beaten.push(against) })
+}

@@ -4,6 +4,7 @@ import ../rules/contest { Contest }
 import ../rules/dictionary { Level }
 import ../rules/timing { Pace }
 import ../rules/word { Word }
+import ./profile
 
 // A word that was refused, and how long ago.
 pub data Fault { attempt: Word, message: Text, age: Int = 0 }
@@ -12,6 +13,7 @@ pub var current: Contest? = none
 pub var typed = ""
 pub var fault: Fault? = none
 
+pub live is_rallying = @current?.phase is some(:playing(_))
 pub live accepts_letters = @current?.awaits_human() else false
 
 pub fn start(level: Level, pace: Pace) {
@@ -22,9 +24,17 @@ pub fn start(level: Level, pace: Pace) {
 pub fn end() { @current = none }
 
 pub fn advance(elapsed: Int) {
+  was_rallying = @is_rallying
   if edit @current is some(playing) { playing.advance(elapsed) }
+  if was_rallying and not @is_rallying { record_point() }
   if edit @fault is some(latest) { latest.age += elapsed }
   if not @accepts_letters { clear_entry() }
+}
+
+fn record_point() {
+  playing = @current else return
+  if playing.finished_rallies.last() is some(finished) { profile.record_rally(finished) }
+  if playing.score.winner() == :human { profile.record_win(playing.level) }
 }
 
 pub fn start_next_point() {

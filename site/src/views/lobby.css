@@ -20,3 +20,6 @@ small { color: var(--muted-foreground); font-weight: 400 }
 [aria-pressed="true"] { border-color: var(--ball); color: var(--ball) }
 
 .play { min-height: 3.2rem; font-size: 1.2rem }
+.trophy { float: inline-end; color: #ffc247 }
+
+footer { display: grid; gap: 0.4rem; margin-top: auto }

@@ -1,4 +1,5 @@
 // The first screen, where the person picks an opponent.
+import icons { Icon }
 import ../rules/commentary { opponent_name }
 import ../rules/dictionary { Level }
 import ../rules/timing { Pace, human_time }
@@ -25,6 +26,14 @@ pub view Lobby() {
     <button class="primary play" autofocus on.click={navigation.start_match()}>
       "Play {opponent_name(profile.level)}"
     </button>
+    <footer>
+      if profile.best_rally is some(best) {
+        <button on.click={navigation.show_personal_best()}>
+          <Icon name={icons.play}/>
+          "Your best rally: {best.shots.size.with_noun("shot", "shots")}"
+        </button>
+      }
+    </footer>
   </aside>
 }
 
@@ -33,6 +42,9 @@ view Opponents() {
     for level in Level.all {
       <button aria-pressed={level == profile.level} on.click={profile.choose_level(level)}>
         <strong>{opponent_name(level)}</strong>
+        if profile.beaten.has(level) {
+          <span class="trophy" role="img" aria-label="Beaten"><Icon name={icons.trophy}/></span>
+        }
         <small>{describe_level(level)}</small>
       </button>
     }

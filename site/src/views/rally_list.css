@@ -1,7 +1,7 @@
 .rally { display: flex; flex: 1; flex-direction: column; gap: 0.5rem; min-height: 6rem }
 h2 { margin: 0; color: var(--muted-foreground); font-size: 0.8rem; font-weight: 400 }
 ol { display: flex; flex-direction: column; gap: 0.3rem; margin: 0; padding: 0; overflow: auto }
-li { display: grid; grid-template-columns: 2.8rem auto 1fr; align-items: center; margin: 0 }
+li { display: grid; grid-template-columns: 3.1rem auto 1fr; align-items: center; margin: 0 }
 .hitter, .note { color: var(--muted-foreground); font-size: 0.85rem }
 .note { text-align: end }
 .tweener { color: var(--ball); font-weight: 800 }

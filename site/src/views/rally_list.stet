@@ -2,7 +2,7 @@ import ../paint/colors { lane_colors }
 import ../rules/rally { Rally }
 
 // The first `shown` words of a rally, with the latest on top.
-pub view RallyList(title: Str, played: Rally, shown: Int, opponent: Str) {
+pub view RallyList(title: Str, played: Rally, shown: Int, opponent: Str, person: Str = "You") {
   <section class="rally" aria-label="Rally">
     <h2>{title}</h2>
     <ol reversed>
@@ -10,7 +10,7 @@ pub view RallyList(title: Str, played: Rally, shown: Int, opponent: Str) {
         shot = played.shots[index]
         <li>
           <span class="hitter">
-            if played.hitter(index) == :human { "You" } else { {opponent} }
+            if played.hitter(index) == :human { {person} } else { {opponent} }
           </span>
           <Letters text={shot.word} before={played.shots[max(index - 1, 0)].word}/>
           <span class="note" class.tweener={shot.stroke == :tweener}>

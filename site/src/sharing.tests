@@ -1,0 +1,33 @@
+import test_tabs { wait }
+import ./helpers { open_page, rally_words, text_of }
+
+with test_tabs
+
+const shared = "/?rally=human-shark-share-stare-spare-pears"
+
+test "a link replays its rally, and names each hitter and run" {
+  tab = open_page(shared)
+  wait(6s)
+  expect rally_words(tab) == ["shark", "share", "stare", "spare", "pears"]
+  expect text_of(tab, ".hitter") == "Friend | Robot | Friend | Robot | Friend"
+  expect text_of(tab, ".note") == "tweener | 3-lane run | 1-lane run | 2-lane run | serve"
+  expect text_of(tab, ".changed") == "P | E | S | P | T | E"
+}
+
+test "the copied link is the one that opens the rally" {
+  tab = open_page(shared)
+  tab.click("Copy a link to this rally")
+  expect tab.copied()?.ends_with(shared) == true
+}
+
+test "once a shared rally has been left, a reload doesn't bring it back" {
+  tab = open_page(shared)
+  tab.click("Try to beat it")
+  tab.reload()
+  expect tab.is_visible("Play Pip")
+}
+
+test "a link to a rally that breaks a rule opens the lobby" {
+  tab = open_page("/?rally=human-stare-share-stare")
+  expect tab.is_visible("That link doesn't hold a legal rally.") and tab.is_visible("Play Pip")
+}
