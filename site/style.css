@@ -49,3 +49,5 @@ button.primary { background: var(--ball); color: var(--ink); font-weight: 800 }
 
 .buttons { display: flex; gap: 0.4rem }
 .buttons > button { flex: 1 1 auto; min-height: 2.6rem }
+
+dialog::backdrop { backdrop-filter: blur(18px) }

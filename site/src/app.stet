@@ -1,4 +1,5 @@
 import widgets/toasts
+import widgets/tooltips
 import ./state/navigation
 import ./state/projector
 import ./state/session
@@ -23,14 +24,15 @@ task keep_time {
 }
 
 fn press_key(event: KeyEvent) {
-  if event.ctrl or event.meta or event.alt or not session.accepts_letters { return }
+  if event.ctrl or event.meta or event.alt or navigation.screen != :court { return }
   key = event.key.lower_ascii()
-  if key == "backspace" {
-    session.erase_letter()
-  } else if key.size == 1 and key[0] is 'a'..='z' {
-    if not event.repeat { session.type_letter(key) }
-  } else {
-    return
+  match key {
+    "escape" => session.pause()
+    "backspace" => session.erase_letter()
+    // People press Enter after a word out of habit, and that mustn't press a focused button.
+    "enter" if session.is_rallying => {}
+    _ if key.size == 1 and key[0] is 'a'..='z' => if not event.repeat { session.type_letter(key) }
+    else => return
   }
 
   event.prevent_default()
@@ -47,5 +49,6 @@ view Page() {
       :shared_rally => <ReplayScreen title="A friend's rally" person="Friend"/>
     }
     <toasts.ToastList/>
+    <tooltips.Tooltips/>
   </main>
 }

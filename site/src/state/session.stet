@@ -10,6 +10,7 @@ import ./profile
 pub data Fault { attempt: Word, message: Text, age: Int = 0 }
 
 pub var current: Contest? = none
+pub var is_paused = false
 pub var typed = ""
 pub var fault: Fault? = none
 
@@ -21,9 +22,26 @@ pub fn start(level: Level, pace: Pace) {
   clear_entry()
 }
 
-pub fn end() { @current = none }
+pub fn end() {
+  @current = none
+  @is_paused = false
+}
+
+pub fn pause() { @is_paused = true }
+
+pub fn resume() { @is_paused = false }
+
+task pause_when_away {
+  run while @is_rallying
+
+  loop {
+    await Window.wait_for(["blur"])
+    pause()
+  }
+}
 
 pub fn advance(elapsed: Int) {
+  if @is_paused { return }
   was_rallying = @is_rallying
   if edit @current is some(playing) { playing.advance(elapsed) }
   if was_rallying and not @is_rallying { record_point() }

@@ -1,12 +1,27 @@
+import icons { Icon }
+import widgets/dialog
 import ../rules/commentary { opponent_name }
 import ../rules/contest { Contest }
+import ../state/navigation
+import ../state/session
 import ./call_bar { CallBar }
 import ./rally_list { RallyList }
 import ./scoreboard { Scoreboard }
 
 pub view MatchScreen(current: Contest) {
   <aside class="panel">
-    <header><h1>"Five Lane Word Tennis"</h1></header>
+    <header>
+      <h1>"Five Lane Word Tennis"</h1>
+      <button
+        class="ghost icon"
+        aria-label="Pause"
+        data-tip="Pause"
+        data-tip-keys="Esc"
+        on.click={session.pause()}
+      >
+        <Icon name={icons.pause}/>
+      </button>
+    </header>
     <Scoreboard score={current.score} level={current.level}/>
     if current.point() is some(point) {
       <RallyList
@@ -18,4 +33,16 @@ pub view MatchScreen(current: Contest) {
     }
   </aside>
   <CallBar current={current}/>
+  if session.is_paused { <PauseDialog/> }
+}
+
+view PauseDialog() {
+  <dialog.Dialog aria-label="Paused" on.close={session.resume()}>
+    <h2>"Play is suspended"</h2>
+    <p>"The clock is stopped until you come back."</p>
+    <footer>
+      <button on.click={navigation.show_lobby()}>"Quit the match"</button>
+      <button class="primary" autofocus on.click={session.resume()}>"Resume"</button>
+    </footer>
+  </dialog.Dialog>
 }

@@ -1,0 +1,50 @@
+import test_tabs { wait }
+import ./helpers {
+  ordinary_returns, rally_words, serve, serve_until_returned, start_match, text_of, type_word,
+}
+
+with test_tabs
+
+test "a pause stops the clock and the keys, and keeps a half-typed word" {
+  tab = start_match()
+  serve_until_returned(tab)
+  reply = ordinary_returns(rally_words(tab))[0]
+  time_left = text_of(tab, "[role=timer]")
+  type_word(tab, reply[..2])
+  tab.press("escape")
+  type_word(tab, "qq")
+  wait(25s)
+  tab.press("escape")
+  expect text_of(tab, "[role=timer]") == time_left
+  type_word(tab, reply[2..])
+  expect text_of(tab, "#headline") == "You hit {reply.upper_ascii()}"
+}
+
+test "leaving the tab pauses a rally" {
+  tab = start_match()
+  serve(tab)
+  tab.hide()
+  tab.show()
+  expect tab.is_visible("Play is suspended")
+}
+
+test "Enter after a word doesn't press the button that has the focus" {
+  tab = start_match()
+  tab.click("Pause")
+  expect tab.is_visible("Play is suspended")
+  tab.click("Resume")
+  serve(tab)
+  tab.press("enter")
+  expect not tab.is_visible("Play is suspended")
+}
+
+test "nothing is left over from a match that was quit" {
+  tab = start_match()
+  type_word(tab, "qq")
+  tab.click("Pause")
+  tab.click("Quit the match")
+  tab.click("Play Pip")
+  serve(tab)
+  wait(1200ms)
+  expect rally_words(tab).size == 1
+}
