@@ -78,3 +78,14 @@ test "letters show on the court as they're typed, and a refused word soon clears
   wait(1s)
   expect typed_lanes(tab) == []
 }
+
+test "the coach gives a hint late in a turn, unless hints are turned off" {
+  wants_hints = each(true, false)
+  tab = helpers.open_page()
+  if not wants_hints { tab.click("A hint when half my time is gone") }
+  tab.click("Play Pip")
+  serve_until_returned(tab)
+  expect not text_of(tab, "#detail").starts_with("Coach: try ")
+  wait(11s)
+  expect text_of(tab, "#detail").starts_with("Coach: try ") == wants_hints
+}

@@ -1,7 +1,7 @@
 // The person's letters as they type them, their clock, and the marks that help them aim.
 import browser
 import math { tau }
-import ../rules/word { lane_count, lanes_between }
+import ../rules/word { Lane, lane_count, lanes_between }
 import ../scene/entry { Entry, Turn }
 import ../scene/scene { Scene }
 import ../scene/space { Spot, lane_center, net_depth }
@@ -28,26 +28,39 @@ fn paint_typed_letters(brush: Brush, entry: Entry) {
   shake = entry.since_refused.map(age => 0.07 * (age / 22.0).sin() * (-age / 200.0).exp()) else 0.0
   for lane in 0..lane_count {
     brush.at(Spot { x: lane_center(lane) + shake, depth: net_depth, height: -0.4 }, () => {
-      if lane >= entry.typed.size {
-        brush.slab(0.0, 0.0, 70.0, 62.0, "#0b132077")
-        brush.stroke(2.5, if lane == entry.typed.size { ball_yellow } else { "#fff4" })
-        return
-      }
-
-      is_change = entry.turn is some(turn) and turn.ball[lane] != entry.typed[lane]
-      color = if entry.since_refused is not none {
-        alarm_red
-      } else if is_change {
-        lane_colors[lane]
+      if lane < entry.typed.size {
+        paint_letter(brush, entry, lane)
       } else {
-        chalk
+        paint_blank(brush, entry, lane)
       }
-
-      brush.slab(0.0, 0.0, 70.0, 62.0, ink)
-      brush.stroke(2.5, color)
-      brush.label(capital(entry.typed, lane), 0.0, 0.0, 44.0, color)
     })
   }
+}
+
+fn paint_letter(brush: Brush, entry: Entry, lane: Lane) {
+  color = letter_color(entry, lane)
+  brush.slab(0.0, 0.0, 70.0, 62.0, ink)
+  brush.stroke(2.5, color)
+  brush.label(capital(entry.typed, lane), 0.0, 0.0, 44.0, color)
+}
+
+fn letter_color(entry: Entry, lane: Lane) -> Literal {
+  if entry.since_refused is not none { return alarm_red }
+  is_change = entry.turn is some(turn) and turn.ball[lane] != entry.typed[lane]
+  if is_change { lane_colors[lane] } else { chalk }
+}
+
+fn paint_blank(brush: Brush, entry: Entry, lane: Lane) {
+  brush.slab(0.0, 0.0, 70.0, 62.0, "#0b132088")
+  brush.stroke(2.5, if lane == entry.typed.size { ball_yellow } else { "#fff4" })
+  hint = entry.turn?.hint else return
+  brush.label(
+    capital(hint, lane),
+    0.0,
+    0.0,
+    44.0,
+    if hint[lane] == '?' { ball_yellow } else { "#fff6" },
+  )
 }
 
 // Each far lane gets an arrow for every lane that the opponent would have to run to reach it.

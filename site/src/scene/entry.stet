@@ -1,4 +1,5 @@
 // What's shown on the court to help the person, while it's their turn to type.
+import ../rules/coach
 import ../rules/point { Point }
 import ../rules/word { Lane }
 
@@ -16,14 +17,16 @@ pub data Turn {
   seconds_left: Int,
   opponent_lane: Lane,
   is_stranded: Bool,
+  hint: Text?,
 }
 
-pub fn turn_of(point: Point) -> Turn {
+pub fn turn_of(point: Point, wants_hints: Bool) -> Turn {
   Turn {
     ball: point.rally.ball().word,
     share_left: 1.0 - point.flight.share_used(),
     seconds_left: point.flight.seconds_left(),
     opponent_lane: point.rally.hit_from(point.rally.shots.size - 1),
     is_stranded: point.flight.is_stranding,
+    hint: if wants_hints { coach.hint(point) } else { none },
   }
 }

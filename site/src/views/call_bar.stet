@@ -2,6 +2,7 @@
 import ../rules/commentary
 import ../rules/contest { Contest }
 import ../state/navigation
+import ../state/picture
 import ../state/session
 
 // Someone who is still typing as the point ends shouldn't skip its result by accident.
@@ -9,12 +10,13 @@ const time_before_next_point = 700
 
 pub view CallBar(current: Contest) {
   live call = commentary.describe(current)
+  live hint = (picture.entry?.turn?.hint).map(pattern => "Coach: try {pattern.upper_ascii()}")
 
   <section class="call-bar" aria-label="Umpire">
     <div role="status">
       <h2 id="headline">{@call.headline}</h2>
       <p id="detail" class.fault={session.fault is not none}>
-        {session.fault?.message else @call.detail}
+        {session.fault?.message else @hint else @call.detail}
       </p>
     </div>
     <div class="choices">

@@ -23,6 +23,15 @@ pub view Lobby() {
     </p>
     <Opponents/>
     <Paces/>
+    <label>
+      <input
+        type="checkbox"
+        role="switch"
+        checked={profile.wants_hints}
+        on.change={profile.set_hints(checked)}
+      />
+      "A hint when half my time is gone"
+    </label>
     <button class="primary play" autofocus on.click={navigation.start_match()}>
       "Play {opponent_name(profile.level)}"
     </button>
