@@ -21,7 +21,10 @@ button.primary { background: var(--ball); color: var(--ink); font-weight: 800 }
 
 .arena {
   display: grid;
-  grid-template: "panel stage" minmax(0, 1fr) "panel call" auto / 23rem minmax(0, 1fr);
+  grid-template:
+    "panel stage" minmax(0, 1fr)
+    "panel call" auto
+    "panel keys" auto / min(24rem, 50%) minmax(0, 1fr);
   height: 100dvh;
   background: var(--night);
 }
@@ -51,3 +54,23 @@ button.primary { background: var(--ball); color: var(--ink); font-weight: 800 }
 .buttons > button { flex: 1 1 auto; min-height: 2.6rem }
 
 dialog::backdrop { backdrop-filter: blur(18px) }
+
+/* An upright phone stacks everything. */
+@media (max-width: 50rem) and (orientation: portrait) {
+  .arena { grid-template: "stage" 35% "panel" minmax(0, 1fr) / minmax(0, 1fr) }
+  .arena.in-play { grid-template: "panel" "stage" minmax(0, 1fr) "call" "keys" / minmax(0, 1fr) }
+}
+
+/* A phone on its side has the keys beside the court. */
+@media (max-height: 32rem) and (orientation: landscape) {
+  .arena { grid-template-areas: "panel stage" "keys stage" "keys call" }
+  .arena { grid-template-rows: auto minmax(0, 1fr) auto }
+  .arena:not(.in-play) .panel { grid-row: 1 / -1 }
+}
+
+@media (max-width: 50rem) and (orientation: portrait), (max-height: 32rem) {
+  .panel { gap: 0.7rem; padding: 1rem }
+  .in-play .panel { position: relative; gap: 0.35rem; height: 7.6rem; padding: 0 0.6rem 0.4rem }
+  .in-play .panel > header { position: absolute; top: 0; right: 0.3rem }
+  .in-play .panel > header h1 { display: none }
+}

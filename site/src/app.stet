@@ -39,7 +39,11 @@ fn press_key(event: KeyEvent) {
 }
 
 view Page() {
-  <main class="arena dark" on.keydown={press_key(event)}>
+  <main
+    class="arena dark"
+    class.in-play={navigation.screen == :court}
+    on.keydown={press_key(event)}
+  >
     <Stage/>
     match navigation.screen {
       :lobby => <Lobby/>

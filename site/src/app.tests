@@ -36,7 +36,7 @@ test "the chosen opponent and pace are remembered, and are the ones played" {
   tab.reload()
   expect text_of(tab, ".paces small") == "40 seconds if you needn't move, 16 to cross the court."
   tab.click("Play Lexi")
-  expect text_of(tab, ".line small") == "Legend · 4,930 words | Any word in the book"
+  expect text_of(tab, ".line small") == "Legend · 4,930 words | Challenger · 4,930 words"
   serve_until_returned(tab)
   played = helpers.rally_words(tab)
   run = (helpers.changed_lanes(played[0], played[1])[0] - 2).abs()

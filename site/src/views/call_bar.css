@@ -18,3 +18,13 @@ p.fault { color: var(--alarm); font-weight: 800 }
 button { min-height: 2.9rem; padding-inline: 1.1rem; font-size: 1.05rem }
 .serve { background: var(--chalk); color: var(--ink); font-weight: 800; letter-spacing: 0.14em }
 .serve:hover { background: var(--ball) }
+
+@media (max-width: 66rem), (max-height: 32rem) {
+  .call-bar { gap: 0.6rem; height: 4.8rem; padding: 0 0.7rem }
+  h2 { font-size: 1.1rem }
+  p, button { font-size: 0.85rem; line-height: 1.25 }
+  [role="timer"] { font-size: 1.6rem }
+  .choices { gap: 0.3rem }
+  button { padding-inline: 0.55rem }
+  .serve { letter-spacing: 0.04em }
+}

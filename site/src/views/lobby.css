@@ -19,7 +19,13 @@ small { color: var(--muted-foreground); font-weight: 400 }
 [aria-pressed]:hover { background: var(--edge) }
 [aria-pressed="true"] { border-color: var(--ball); color: var(--ball) }
 
-.play { min-height: 3.2rem; font-size: 1.2rem }
+.play { position: sticky; bottom: 0; min-height: 3.2rem; font-size: 1.2rem }
 .trophy { float: inline-end; color: #ffc247 }
 
 footer { display: grid; gap: 0.4rem; margin-top: auto }
+
+@media (max-width: 50rem) and (orientation: portrait), (max-height: 32rem) {
+  .panel { gap: 0.6rem }
+  h1.banner { font-size: 1.45rem }
+  h1 span { display: inline }
+}

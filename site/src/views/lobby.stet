@@ -7,7 +7,6 @@ import ../rules/word { lane_count }
 import ../state/navigation
 import ../state/profile
 import ./rally_list { Letters }
-import ./scoreboard { describe_level }
 
 pub view Lobby() {
   <aside class="panel">
@@ -54,7 +53,7 @@ view Opponents() {
         if profile.beaten.has(level) {
           <span class="trophy" role="img" aria-label="Beaten"><Icon name={icons.trophy}/></span>
         }
-        <small>{describe_level(level)}</small>
+        <small>"{level.title} · {level.vocabulary_size().with_commas()} words"</small>
       </button>
     }
   </div>

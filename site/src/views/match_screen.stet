@@ -5,6 +5,7 @@ import ../rules/contest { Contest }
 import ../state/navigation
 import ../state/session
 import ./call_bar { CallBar }
+import ./keyboard { Keyboard }
 import ./rally_list { RallyList }
 import ./scoreboard { Scoreboard }
 
@@ -33,6 +34,7 @@ pub view MatchScreen(current: Contest) {
     }
   </aside>
   <CallBar current={current}/>
+  <Keyboard/>
   if session.is_paused { <PauseDialog/> }
 }
 

@@ -19,3 +19,12 @@ b {
 }
 
 .changed { background: var(--lane); color: var(--ink) }
+
+/* During play on a phone, the rally is one row. */
+@media (max-width: 50rem) and (orientation: portrait), (max-height: 32rem) {
+  :global(.in-play) .rally { min-height: 0 }
+  :global(.in-play) ol { flex-direction: row; gap: 0.6rem; font-size: 0.7rem; scrollbar-width: none }
+  :global(.in-play) li { display: flex }
+  :global(.in-play) b { width: 1.25em }
+  :global(.in-play) :is(h2, .hitter, .note) { display: none }
+}

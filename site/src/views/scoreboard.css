@@ -20,3 +20,13 @@ small { display: block; color: var(--muted-foreground) }
   border-radius: 50%;
   background: var(--ball);
 }
+
+@media (max-width: 50rem) and (orientation: portrait), (max-height: 32rem) {
+  .scoreboard { grid-template-columns: 1fr 1fr; gap: 0 0.4rem }
+  .captions { grid-column: 1 / -1; align-items: center; height: 2.75rem }
+  .captions > [aria-hidden] { display: none }
+  .line { grid-template-columns: minmax(0, 1fr) 1.7rem 2.3rem }
+  .line > div { padding: 0.15rem 0.5rem; line-height: 1.2 }
+  .games, .points, strong { font-size: 1.05rem }
+  .vocabulary { display: none }
+}

@@ -1,5 +1,5 @@
 import ../rules/commentary { opponent_name }
-import ../rules/dictionary { Level }
+import ../rules/dictionary { Level, all_words }
 import ../rules/rally { Side }
 import ../rules/score { Score, games_to_win }
 
@@ -16,24 +16,21 @@ pub view Scoreboard(score: Score, level: Level) {
       score={score}
       side={:computer}
       name={opponent_name(level)}
-      note={describe_level(level)}
+      title={level.title}
+      words={level.vocabulary_size()}
     />
-    <ScoreLine score={score} side={:human} name="You" note="Any word in the book"/>
+    <ScoreLine score={score} side={:human} name="You" title="Challenger" words={all_words.size}/>
   </section>
 }
 
-pub fn describe_level(level: Level) -> Text {
-  "{level.title} · {level.vocabulary_size().with_commas()} words"
-}
-
-view ScoreLine(score: Score, side: Side, name: Str, note: Str) {
+view ScoreLine(score: Score, side: Side, name: Str, title: Str, words: Int) {
   <div class="line">
     <div>
       <strong>{name}</strong>
       if score.server() == side and score.winner() is none {
         <span class="serving" role="img" aria-label="{name} to serve"></span>
       }
-      <small>{note}</small>
+      <small>{title} <span class="vocabulary">" · {words.with_commas()} words"</span></small>
     </div>
     <span class="games" role="group" aria-label="Games">"{score.games.get(side)}"</span>
     <span class="points" role="group" aria-label="Points">{score.points_text(side)}</span>
