@@ -47,3 +47,12 @@ test "each opponent shows its level and the size of its vocabulary" {
   expect open_page().texts(css(".opponents small"))
     == ["Rookie · 1,216 words", "Club · 2,248 words", "Pro · 3,563 words", "Legend · 4,930 words"]
 }
+
+test "muting is remembered" {
+  tab = helpers.start_match()
+  expect tab.attribute("Mute", "aria-pressed") == "false"
+  tab.click("Mute")
+  tab.reload()
+  tab.click("Play Pip")
+  expect tab.attribute("Mute", "aria-pressed") == "true"
+}

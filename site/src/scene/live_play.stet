@@ -20,17 +20,15 @@ pub fn scene_of(phase: Phase) -> Scene {
 fn in_flight(point: Point) -> Scene {
   flight = point.flight
   is_slowed = point.rally.receiver() == :human and not flight.returns.is_empty()
-  progress = if point.is_over() {
-    scene.progress_after_miss(F64(flight.overtime()))
-  } else if is_slowed {
-    slowed_progress(flight)
-  } else {
-    flight.share_used()
+  instant = Instant {
+    index: point.rally.shots.size - 1,
+    progress: if is_slowed { slowed_progress(flight) } else { flight.share_used() },
+    since_hit: F64(flight.elapsed()),
+    since_miss: F64(flight.overtime()),
+    reach: if is_slowed or flight.computer_reply is not none { 1.0 } else { short_reach },
   }
 
-  reach = if is_slowed or flight.computer_reply is not none { 1.0 } else { short_reach }
-  index = point.rally.shots.size - 1
-  scene.at(point.rally, Instant { index, progress, since_hit: F64(flight.elapsed()), reach })
+  scene.at(point.rally, instant)
 }
 
 // A word has been chosen but not yet hit, so the ball is being tossed or is hurrying to the racket.

@@ -29,12 +29,8 @@ pub fn scene_at(rally: Rally, time: Int) -> Scene {
   }
 
   flight = flight_time(rally, index)
-  progress = if since_hit < flight {
-    F64(since_hit) / F64(flight)
-  } else {
-    scene.progress_after_miss(F64(since_hit - flight))
-  }
-
+  progress = min(F64(since_hit) / F64(flight), 1.0)
+  since_miss = F64(max(since_hit - flight, 0))
   reach = if index == last { scene.short_reach } else { 1.0 }
-  scene.at(rally, Instant { index, progress, since_hit: F64(since_hit), reach })
+  scene.at(rally, Instant { index, progress, since_hit: F64(since_hit), since_miss, reach })
 }

@@ -10,6 +10,7 @@ pub const bounce = 0.8
 // How much of the run a player manages, for a ball that they're going to miss.
 pub const short_reach = 0.7
 
+const overshoot = 0.27
 const racket_height = 0.45
 const serve_height = 1.25
 const tweener_height = 0.14
@@ -20,9 +21,10 @@ const elbow_room = 0.17
 pub data Instant {
   // The shot that's in the air.
   index: Int,
-  // This is 0 at the hitter and 1 at the receiver. It goes past 1 if the ball is missed.
+  // This is 0 at the hitter and 1 at the receiver.
   progress: F64,
   since_hit: F64,
+  since_miss: F64 = 0.0,
   // How much of their run the receiver will manage, from 0 to 1.
   reach: F64 = 1.0,
 }
@@ -48,6 +50,7 @@ pub data Scene {
   previous_word: Text = "",
   receiver: Side,
   since_hit: F64 = 0.0,
+  since_miss: F64 = 0.0,
 }
 
 // The server tosses the ball as `share` goes from 0 to 1.
@@ -62,10 +65,12 @@ pub fn at(rally: Rally, instant: Instant) -> Scene {
   index = instant.index
   (human, computer) = by_side(rally.hitter(index), hitter(rally, instant), receiver(rally, instant))
 
+  // A missed ball goes on past its receiver, and comes to rest by the wall.
+  progress = instant.progress + overshoot * (1.0 - (-instant.since_miss / 260.0).exp())
+
   // The trail shrinks as the ball slows down.
   spacing = blend(0.014, 0.002, ease(instant.since_hit, 500.0, 1800.0))
-  trail =
-    List.filled_by(14, i => ball_spot(rally, index, max(instant.progress - spacing * F64(i), 0.0)))
+  trail = List.filled_by(14, i => ball_spot(rally, index, max(progress - spacing * F64(i), 0.0)))
   Scene {
     human,
     computer,
@@ -75,6 +80,7 @@ pub fn at(rally: Rally, instant: Instant) -> Scene {
     previous_word: rally.shots.get(index - 1)?.word else "",
     receiver: rally.hitter(index + 1),
     since_hit: instant.since_hit,
+    since_miss: instant.since_miss,
   }
 }
 
@@ -107,7 +113,7 @@ fn ball_spot(rally: Rally, index: Int, progress: F64) -> Spot {
 }
 
 fn ball_height(start: F64, end: F64, progress: F64) -> F64 {
-  if progress > 1.0 { return end * (1.0 - ease(progress, 1.0, 1.27)) }
+  if progress > 1.0 { return end * (1.0 - ease(progress, 1.0, 1.0 + overshoot)) }
   if progress > bounce {
     return end * ((progress - bounce) / (1.0 - bounce) * pi / 2.0).sin()
   }
@@ -115,9 +121,6 @@ fn ball_height(start: F64, end: F64, progress: F64) -> F64 {
   share = progress / bounce
   blend(start, 0.0, share) + 4.2 * share * (1.0 - share)
 }
-
-// The progress of a ball that was missed this long ago. It comes to rest by the wall.
-pub fn progress_after_miss(time: F64) -> F64 { 1.0 + 0.27 * (1.0 - (-time / 260.0).exp()) }
 
 fn hitter(rally: Rally, instant: Instant) -> Figure {
   unsettled = 1.0 - ease(instant.since_hit, 300.0, 800.0)
@@ -128,7 +131,7 @@ fn hitter(rally: Rally, instant: Instant) -> Figure {
   }
 
   serving = if instant.index == 0 { 1.0 - ease(instant.since_hit, 0.0, 200.0) } else { 0.0 }
-  celebrating = ease(instant.progress, 1.15, 1.26)
+  celebrating = ease(instant.since_miss, 200.0, 600.0)
   Figure {
     x: lane_center(rally.hit_from(instant.index)) + blend(-elbow_room, elbow_room, tweener),
     swing: blend(1.0, -1.0, ease(instant.since_hit, 0.0, 200.0)) * unsettled,
@@ -141,8 +144,8 @@ fn receiver(rally: Rally, instant: Instant) -> Figure {
   index = instant.index
   from = lane_center(rally.hit_from(index - 1))
   to = lane_center(rally.shots[index].lane)
-  covered = min(instant.progress, 1.0).powi(3)
-  readiness = ease(instant.progress, bounce, 1.0) - ease(instant.progress, 1.1, 1.27)
+  covered = instant.progress.powi(3)
+  readiness = ease(instant.progress, bounce, 1.0) - ease(instant.since_miss, 100.0, 900.0)
   tweener = if is_tweener(rally, index + 1) { readiness } else { 0.0 }
   Figure {
     x: blend(from, to, covered * instant.reach) + blend(-elbow_room, elbow_room, tweener),

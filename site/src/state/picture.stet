@@ -9,12 +9,21 @@ import ./session
 // A refused word stays on the court for this long, unless another is begun.
 const refusal_time = 500
 
+const cheer_time = 2_200.0
+
 pub live level = session.current?.level else profile.level
 
 pub live scene = if navigation.screen == :court and session.current is some(current) {
   live_play.scene_of(current.phase)
 } else {
   projector.scene
+}
+
+// The crowd is on the person's side, so it only leaps up when the computer misses.
+pub live cheer = if @scene.receiver == :computer {
+  min(@scene.since_miss / cheer_time, 1.0)
+} else {
+  0.0
 }
 
 pub live entry = current_entry()

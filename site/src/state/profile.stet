@@ -10,6 +10,7 @@ data Profile {
   level: Level = :rookie,
   pace: Pace = :standard,
   wants_hints: Bool = true,
+  is_muted: Bool = false,
   beaten: List<Level> = [],
   // This is as `highlight.write` gives it.
   best_rally: Text = "",
@@ -22,6 +23,7 @@ live saved = storage.slot("profile", Profile {})
 pub live level = @saved.value.level
 pub live pace = @saved.value.pace
 pub live wants_hints = @saved.value.wants_hints
+pub live is_muted = @saved.value.is_muted
 pub live beaten = @saved.value.beaten
 pub live best_rally = highlight.parse(@saved.value.best_rally)
 
@@ -30,6 +32,8 @@ pub fn choose_level(chosen: Level) { @saved.change(it => it.level = chosen) }
 pub fn choose_pace(chosen: Pace) { @saved.change(it => it.pace = chosen) }
 
 pub fn set_hints(are_on: Bool) { @saved.change(it => it.wants_hints = are_on) }
+
+pub fn toggle_sound() { @saved.change(it => it.is_muted = not it.is_muted) }
 
 pub fn record_rally(finished: Rally) {
   @saved.change(it => {

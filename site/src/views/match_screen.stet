@@ -8,11 +8,22 @@ import ./call_bar { CallBar }
 import ./keyboard { Keyboard }
 import ./rally_list { RallyList }
 import ./scoreboard { Scoreboard }
+import ./sounds { Sounds }
+import ../state/profile
 
 pub view MatchScreen(current: Contest) {
   <aside class="panel">
     <header>
       <h1>"Five Lane Word Tennis"</h1>
+      <button
+        class="ghost icon"
+        aria-label="Mute"
+        aria-pressed={profile.is_muted}
+        data-tip="Mute"
+        on.click={profile.toggle_sound()}
+      >
+        <Icon name={if profile.is_muted { icons.volume_x } else { icons.volume_2 }}/>
+      </button>
       <button
         class="ghost icon"
         aria-label="Pause"
@@ -35,6 +46,7 @@ pub view MatchScreen(current: Contest) {
   </aside>
   <CallBar current={current}/>
   <Keyboard/>
+  <Sounds/>
   if session.is_paused { <PauseDialog/> }
 }
 

@@ -7,10 +7,11 @@ import ../paint/stadium
 import ../rules/dictionary { Level }
 import ../state/picture
 
-data Backdrop { size: (Int, Int), pixel_ratio: F64, level: Level }
+data Backdrop { size: (Int, Int), pixel_ratio: F64, level: Level, cheer: F64 }
 
 // The crowd is hundreds of shapes, so this paints only when something has changed.
 fn keep_stadium_painted(canvas: HTMLCanvasElement) {
+  is_calm = Window.matches_media("(prefers-reduced-motion: reduce)")
   var painted: Backdrop? = none
   loop {
     _ = await Window.next_frame()
@@ -18,11 +19,12 @@ fn keep_stadium_painted(canvas: HTMLCanvasElement) {
       size: (canvas.client_width, canvas.client_height),
       pixel_ratio: window.device_pixel_ratio,
       level: picture.level,
+      cheer: if is_calm { 0.0 } else { picture.cheer },
     }
 
     if wanted == painted { continue }
     blank = brush.prepare(canvas) else return
-    stadium.paint(blank, venue_for(picture.level), 0.0)
+    stadium.paint(blank, venue_for(wanted.level), wanted.cheer)
     painted = wanted
   }
 }
