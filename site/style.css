@@ -17,6 +17,8 @@
 
 body { margin: 0; background: var(--night) }
 
+:where(button:not(.ghost, th *)) { background: var(--edge) }
+:where(button:hover) { filter: brightness(1.12) }
 button.primary { background: var(--ball); color: var(--ink); font-weight: 800 }
 
 .arena {
@@ -53,6 +55,7 @@ button.primary { background: var(--ball); color: var(--ink); font-weight: 800 }
 .buttons { display: flex; gap: 0.4rem }
 .buttons > button { flex: 1 1 auto; min-height: 2.6rem }
 
+dialog { background: var(--panel) }
 dialog::backdrop { backdrop-filter: blur(18px) }
 
 /* An upright phone stacks everything. */

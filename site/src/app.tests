@@ -56,3 +56,19 @@ test "muting is remembered" {
   tab.click("Play Pip")
   expect tab.attribute("Mute", "aria-pressed") == "true"
 }
+
+test "the word book finds a word and its level" {
+  tab = open_page()
+  tab.click("Word book")
+  tab.type(css("dialog input[type=search]"), "deuce")
+  wait(1s)
+  expect text_of(tab, "tbody tr") == "deuce Pro"
+}
+
+test "the rules open and close" {
+  tab = open_page()
+  tab.click("How to play")
+  expect tab.is_visible("Between the legs")
+  tab.click("Got it")
+  expect not tab.is_visible("Between the legs")
+}

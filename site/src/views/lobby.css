@@ -5,8 +5,6 @@ h1 span { display: block; color: var(--ball) }
 p { margin: 0 }
 small { color: var(--muted-foreground); font-weight: 400 }
 
-.example { display: flex; align-items: center; gap: 0.5rem; font-size: 0.82rem }
-
 .opponents { display: grid; grid-template-columns: 1fr 1fr; gap: 0.4rem }
 .opponents button { display: block; height: auto; padding: 0.55rem 0.7rem; text-align: start }
 .opponents strong { font-size: 1.1rem }

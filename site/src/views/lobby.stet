@@ -6,16 +6,13 @@ import ../rules/timing { Pace, human_time }
 import ../rules/word { lane_count }
 import ../state/navigation
 import ../state/profile
-import ./rally_list { Letters }
+import ./help { HowToPlay, WordBook }
+import ./rally_list { Example }
 
 pub view Lobby() {
   <aside class="panel">
     <h1 class="banner"><span>"Five Lane"</span> " Word Tennis"</h1>
-    <div class="example">
-      <Letters text="stare" before="stare"/>
-      "→"
-      <Letters text="start" before="stare"/>
-    </div>
+    <Example before="stare" after="start"/>
     <p>
       "Type a word that's one letter different. The ball flies down that letter's lane, and the "
       "farther your opponent runs, the less time they get."
@@ -41,8 +38,21 @@ pub view Lobby() {
           "Your best rally: {best.shots.size.with_noun("shot", "shots")}"
         </button>
       }
+      <HelpButtons/>
     </footer>
   </aside>
+}
+
+view HelpButtons() {
+  var shows_rules = false
+  var shows_words = false
+
+  <div class="buttons">
+    <button on.click={@shows_rules = true}>"How to play"</button>
+    <button on.click={@shows_words = true}>"Word book"</button>
+  </div>
+  if @shows_rules { <HowToPlay on.close={@shows_rules = false}/> }
+  if @shows_words { <WordBook on.close={@shows_words = false}/> }
 }
 
 view Opponents() {

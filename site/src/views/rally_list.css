@@ -6,6 +6,8 @@ li { display: grid; grid-template-columns: 3.1rem auto 1fr; align-items: center;
 .note { text-align: end }
 .tweener { color: var(--ball); font-weight: 800 }
 
+.example { display: flex; align-items: center; gap: 0.5rem; font-size: 0.82rem }
+
 .letters { display: inline-flex; gap: 2px }
 
 b {

@@ -31,8 +31,16 @@ fn describe_shot(played: Rally, index: Int) -> Text {
   }
 }
 
+pub view Example(before: Str, after: Str) {
+  <div class="example">
+    <Letters text={before} before={before}/>
+    "→"
+    <Letters text={after} before={before}/>
+  </div>
+}
+
 // A word, in which each letter that differs from the word before has its lane's color.
-pub view Letters(text: Str, before: Str) {
+view Letters(text: Str, before: Str) {
   <span class="letters" role="img" aria-label={text}>
     for lane, letter in text.upper_ascii().bytes key lane {
       <b class.changed={text[lane] != before[lane]} style.--lane={lane_colors[lane]}>
