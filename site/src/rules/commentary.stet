@@ -4,7 +4,7 @@ import ./dictionary { Level }
 import ./point { Point }
 import ./rally { Refusal, Side }
 import ./score { Score }
-import ./word { Word }
+import ./word { Word, is_anagram }
 
 const most_words_listed = 3
 
@@ -46,18 +46,23 @@ fn describe_play(point: Point, opponent: Str) -> Call {
 
   if not point.flight.is_struck() { return Call("{opponent} serves", "Get ready.") }
   if point.flight.returns.is_empty() { return Call("{opponent} hits {ball}", "It's out of reach!") }
-  if point.flight.is_stranding {
-    advice = if run >= rally.stranding_run {
-      "You have {lanes} to run. Change one letter, or rearrange all five."
-    } else {
-      "No single letter will do. Rearrange all five."
-    }
-
-    return Call("Stranded by {ball}!", advice)
-  }
-
+  if point.flight.is_stranding { return Call("Stranded by {ball}!", advise_stranded(point)) }
   detail = if run == 0 { "It's coming straight at you." } else { "You have {lanes} to run." }
   Call("Change one letter of {ball}", detail)
+}
+
+// The clock is short, so this doesn't send anyone looking for a kind of return that isn't there.
+fn advise_stranded(point: Point) -> Text {
+  returns = point.flight.returns
+  anagrams = returns.count(reply => is_anagram(point.rally.ball().word, reply))
+  if anagrams == returns.size { return "No single letter will do. Find an anagram." }
+  options = if anagrams == 0 {
+    "There's no anagram, so change one letter."
+  } else {
+    "Change one letter, or find an anagram."
+  }
+
+  "You have {point.rally.run()} lanes to run. {options}"
 }
 
 fn announce(winner: Side, score: Score, level: Level) -> Text {

@@ -15,11 +15,13 @@ test "the call gives the word and the run" {
     == Call("You hit SHARK", "Pip has 2 lanes to run.")
 }
 
-test "a stranded person is told that an anagram will do, and whether anything else will" {
+test "a stranded person is told which kinds of return there are" {
   expect describe_play(struck("shark share stare spare"), "Pip").detail
-    == "You have 3 lanes to run. Change one letter, or rearrange all five."
+    == "You have 3 lanes to run. Change one letter, or find an anagram."
+  expect describe_play(struck("twins twine twice trice"), "Pip").detail
+    == "You have 3 lanes to run. There's no anagram, so change one letter."
   expect describe_play(struck("demon lemon"), "Pip")
-    == Call("Stranded by LEMON!", "No single letter will do. Rearrange all five.")
+    == Call("Stranded by LEMON!", "No single letter will do. Find an anagram.")
 }
 
 test "a miss is explained by the words that would have saved it" {
