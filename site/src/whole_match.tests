@@ -72,6 +72,8 @@ test "someone who never returns the ball loses both games" {
     tab.press("enter")
   }
 
+  // One press too many doesn't skip the results.
+  tab.press("enter")
   expect calls[2..4] == ["Point to Lexi, Break point", "Game to Lexi, First to 2 games"]
   expect calls[6] == "Point to Lexi, Match point"
   expect text_of(tab, "h1").lower_ascii() == "lexi wins 2–0"

@@ -78,8 +78,8 @@ fn paint_sparks(brush: Brush, scene: Scene) {
 
 fn paint_tweener_banner(brush: Brush, scene: Scene) {
   size = ease(scene.since_hit, 0.0, 180.0) - ease(scene.since_hit, 1500.0, 1700.0)
-  brush.at(Spot { x: 0.0, depth: 1.3, height: 1.1 }, () => {
-    brush.pen.scale(1.8 * size, 1.8 * size)
+  brush.at(Spot { x: 0.0, depth: 1.3, height: 1.3 }, () => {
+    brush.pen.scale(1.6 * size, 1.6 * size)
     brush.pen.rotate(-0.04)
     brush.slab(0.0, 0.0, 380.0, 50.0, ball_yellow)
     brush.label("BETWEEN THE LEGS!", 0.0, 0.0, 31.0, ink)

@@ -17,8 +17,9 @@ pub view Results(finished: Contest) {
       <Figure label="Lanes run" tally={@totals.lanes_run}/>
       <Figure label="Tweeners" tally={@totals.tweeners}/>
     </dl>
+    // Neither takes the focus, or a second press of Enter would skip the replay.
     <div class="buttons">
-      <button class="primary" autofocus on.click={navigation.start_rematch()}>"Rematch"</button>
+      <button class="primary" on.click={navigation.start_rematch()}>"Rematch"</button>
       <button on.click={navigation.show_lobby()}>"Change opponent"</button>
     </div>
     <ReplayedWords opponent={opponent_name(finished.level)}/>
