@@ -72,3 +72,8 @@ test "the rules open and close" {
   tab.click("Got it")
   expect not tab.is_visible("Between the legs")
 }
+
+test "random clicks, keys and reloads never break the page" {
+  set_time_limit(120s)
+  helpers.start_match().run_random_steps(60)
+}

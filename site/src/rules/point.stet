@@ -21,6 +21,9 @@ pub type Point {
   // The flight that the person last cut short by answering.
   pub readonly answered_flight: Flight? = none,
 }
+  claim if @flight.computer_reply is some(reply) {
+    @rally.receiver() == :computer and @level.knows(reply)
+  }
 
 pub data Flight {
   returns: List<Word>,
@@ -45,6 +48,10 @@ pub fn Flight.overtime(self) -> Int { max(@elapsed() - @time_limit, 0) }
 pub fn Flight.share_used(self) -> F64 { 1.0 - F64(@time_left()) / F64(@time_limit) }
 
 fn launch(rally: Rally, level: Level, pace: Pace, windup: Int, edit rng: Rng) -> Flight {
+  claim if result.computer_reply is some(reply) {
+    rally.receiver() == :computer and level.knows(reply)
+  }
+
   returns = rally.legal_returns()
   is_to_human = rally.receiver() == :human
   computer_reply = if is_to_human { none } else { computer.choose_return(rally, level, edit rng) }
@@ -83,6 +90,10 @@ pub fn Point.answer(edit self, reply: Word, edit rng: Rng) {
 }
 
 pub fn Point.advance(edit self, time: Int, edit rng: Rng) {
+  // Time alone never plays a shot for the person, or a word that the computer doesn't know.
+  claim identical(@rally, old @rally)
+    or ((old @rally).receiver() == :computer and @level.knows(@rally.ball().word))
+
   @flight.age += time
   if @flight.time_left() > 0 { return }
   reply = @flight.computer_reply.take() else return

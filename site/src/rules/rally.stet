@@ -89,6 +89,13 @@ fn Rally.is_ordinary_return(self, reply: Word) -> Bool {
 
 // The receiver is stranded by a long run, or by having no ordinary return left.
 pub fn Rally.is_stranded(self) -> Bool {
+  spec has_ordinary_return = any reply in all_words {
+    differ_in_one_lane(@ball().word, reply) and @is_new(reply)
+  }
+
+  spec waiting_in = if @shots.size >= 3 { @shots[@shots.size - 3].lane } else { 2 }
+  claim result == ((@ball().lane - waiting_in).abs() >= 3 or not has_ordinary_return)
+
   @run() >= stranding_run or not all_words.any(reply => @is_ordinary_return(reply))
 }
 
