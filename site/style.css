@@ -55,7 +55,7 @@ button.primary { background: var(--ball); color: var(--ink); font-weight: 800 }
 .buttons { display: flex; gap: 0.4rem }
 .buttons > button { flex: 1 1 auto; min-height: 2.6rem }
 
-dialog { background: var(--panel) }
+dialog { --popover: var(--panel); --card: var(--panel); --background: var(--panel) }
 dialog::backdrop { backdrop-filter: blur(18px) }
 
 /* An upright phone stacks everything. */
