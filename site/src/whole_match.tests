@@ -26,16 +26,34 @@ fn count_anagrams(words: [Text]) -> Int {
   count
 }
 
+// The lanes that the listed rally's shots made their receivers run, for the shots of one hitter.
+fn runs_forced_by(tab: BrowserTab, hitter: Str) -> Int {
+  words = rally_words(tab)
+  hitters = tab.texts(css(".hitter")).reversed()
+  var lanes: List<Int> = [2, 2], total = 0
+  for i in 1..words.size {
+    waiting_in = lanes[i - 1]
+    lane = changed_lanes(words[i - 1], words[i]).min_by(changed => -(changed - waiting_in).abs())
+      else panic("a word was repeated")
+    lanes.push(lane)
+    if hitters[i] == hitter { total += (lane - waiting_in).abs() }
+  }
+
+  total
+}
+
 test "a match ends with its figures and a replay of its best rally" {
   set_time_limit(180s)
   tab = start_match()
-  var best = List<Text>(), won = 0, lost = 0
+  var best = List<Text>(), won = 0, lost = 0, own_run = 0, their_run = 0
   loop {
     words = play_point(tab, true)
     if words.size + 2 * count_anagrams(words) > best.size + 2 * count_anagrams(best) {
       best = words
     }
 
+    own_run += runs_forced_by(tab, "Pip")
+    their_run += runs_forced_by(tab, "You")
     if text_of(tab, "#headline").ends_with("to you") { won += 1 } else { lost += 1 }
     if text_of(tab, "#headline").starts_with("Match") { break }
     tab.press("enter")
@@ -44,7 +62,7 @@ test "a match ends with its figures and a replay of its best rally" {
   expect text_of(tab, ".games") == "0 | 2"
   tab.click("See the best rally")
   expect text_of(tab, "h1").lower_ascii() == "you beat pip 2–0"
-  expect tab.texts(css("dd"))[0] == "{won} to {lost}"
+  expect tab.texts(css("dd"))[..2] == ["{won} to {lost}", "{own_run} to {their_run}"]
   wait(1200ms)
   expect rally_words(tab) == best[..1]
   expect becomes_true(60s, () => rally_words(tab) == best)
@@ -66,7 +84,8 @@ test "someone who never returns the ball loses both games" {
   tab.click("Quick")
   tab.click("Play Lexi")
   var calls = List<Text>()
-  for _ in 0..8 {
+  for number in 0..8 {
+    expect tab.name_of(css(".serving")) == if number < 4 { "You to serve" } else { "Lexi to serve" }
     _ = play_point(tab, false)
     calls.push("{text_of(tab, "#headline")}, {text_of(tab, "#stakes")}")
     tab.press("enter")
