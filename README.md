@@ -50,7 +50,7 @@ checked against a dictionary, and some real words are missing. They're in site/s
 - A rally accepts a return exactly when the rules allow it, including the rule for who is stranded.
   A refused word changes neither the rally nor the clock.
 - Every serve has at least three legal returns in the word list. The build fails if that list has a
-  word twice.
+  word twice. Finding words to serve is only tested.
 - The computer's returns are legal, and are words that its level knows. The serves that are drawn are
   Rookie words. Looking up a word's level is only tested.
 - Of the words that it's given to weigh, the computer picks one with the fewest replies. Counting the
