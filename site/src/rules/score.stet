@@ -21,10 +21,20 @@ fn takes_game(points: Tally, side: Side) -> Bool {
 }
 
 pub type Score { pub readonly games: Tally = Tally {}, pub readonly points: Tally = Tally {} }
+  // Nobody gets a third game, and only one side gets a second.
+  claim 0 <= @games.human <= 2 and 0 <= @games.computer <= 2 and @games.human + @games.computer <= 3
+  // A game that has been won is never left on the board.
+  claim 0 <= @points.human <= max(3, @points.computer + 1)
+  claim 0 <= @points.computer <= max(3, @points.human + 1)
+  claim if @games.human == 2 or @games.computer == 2 { @points == Tally {} }
 
 pub fn Score.new() -> Score { Score {} }
 
+// Once the match is won, this does nothing.
 pub fn Score.award_point(edit self, side: Side) {
+  claim @board() == (old self).board().after(side)
+
+  if @winner() is not none { return }
   @points.add(side, 1)
   if takes_game(@points, side) {
     @games.add(side, 1)
@@ -33,11 +43,16 @@ pub fn Score.award_point(edit self, side: Side) {
 }
 
 pub fn Score.winner(self) -> Side? {
+  claim (result == :human) == (@games.human == 2)
+  claim (result == :computer) == (@games.computer == 2)
+
   Side.all.first_where(side => @games.get(side) >= games_to_win)
 }
 
 // The person serves first, since a serve has no time limit.
 pub fn Score.server(self) -> Side {
+  claim result == @board().server()
+
   if (@games.human + @games.computer) % 2 == 0 { :human } else { :computer }
 }
 
@@ -45,6 +60,14 @@ pub fn Score.is_between_games(self) -> Bool { @points == Tally {} }
 
 // A side's points as a scoreboard shows them.
 pub fn Score.points_text(self, side: Side) -> Text {
+  spec own = if side == :human { @points.human } else { @points.computer }
+  spec other = @points.human + @points.computer - own
+  claim (result == "0") == (own == 0)
+  claim (result == "15") == (own == 1)
+  claim (result == "30") == (own == 2)
+  claim (result == "40") == (own == 3 or 3 < own <= other)
+  claim (result == "AD") == (other >= 3 and own == other + 1)
+
   match @points.get(side) {
     0 => "0"
     1 => "15"
@@ -56,6 +79,7 @@ pub fn Score.points_text(self, side: Side) -> Text {
 
 // What hangs on the next point, if anything does.
 pub fn Score.stakes(self) -> Text? {
+  if @winner() is not none { return none }
   for side in Side.all {
     var after = copy self
     after.award_point(side)
@@ -65,4 +89,44 @@ pub fn Score.stakes(self) -> Text? {
   }
 
   if @points.human >= 3 { "Deuce" } else { none }
+}
+
+// The claims' own account of tennis's scoring, which shares no code with Score.
+pub spec data Board {
+  human_games: Int = 0,
+  computer_games: Int = 0,
+  human_points: Int = 0,
+  computer_points: Int = 0,
+}
+
+pub spec fn Board.is_won(self) -> Bool { @human_games == 2 or @computer_games == 2 }
+
+pub spec fn Board.server(self) -> Side {
+  if @human_games + @computer_games is 0 | 2 { :human } else { :computer }
+}
+
+// A game takes four points and a lead of two, so it goes to a winner who had three and was ahead.
+pub spec fn Board.after(self, winner: Side) -> Board {
+  if @is_won() { return self }
+  match winner {
+    :human if @human_points >= 3 and @human_points > @computer_points => Board {
+      human_games: @human_games + 1,
+      computer_games: @computer_games,
+    }
+    :computer if @computer_points >= 3 and @computer_points > @human_points => Board {
+      human_games: @human_games,
+      computer_games: @computer_games + 1,
+    }
+    :human => Board { ..self, human_points: @human_points + 1 }
+    :computer => Board { ..self, computer_points: @computer_points + 1 }
+  }
+}
+
+pub spec fn Score.board(self) -> Board {
+  Board {
+    human_games: @games.human,
+    computer_games: @games.computer,
+    human_points: @points.human,
+    computer_points: @points.computer,
+  }
 }

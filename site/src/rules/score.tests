@@ -45,3 +45,9 @@ test "the stakes are named" {
   expect score_after("HHHH HHH").stakes() == "Match point"
   expect score_after("HHHH CCC").stakes() == "Game point"
 }
+
+test "once the match is won, the score stands and nothing is at stake" {
+  won = each("HHHH HHHH", "HHHH CCCC CCCC")
+  expect score_after("{won} CCCC HHHH H") == score_after(won)
+  expect score_after(won).stakes() is none
+}
