@@ -1,5 +1,6 @@
 // A rally, and the rules for what may be played in one.
 import ./dictionary { all_words, is_built_in }
+import ./rulebook
 import ./word { Lane, Word, changed_lane, differ_only_in, is_anagram, lane_count, lanes_between }
 
 // Both players start here, and the serve flies down it.
@@ -32,6 +33,9 @@ pub type Rally { pub readonly server: Side, pub readonly shots: List<Shot> }
     every earlier in 0..later { @shots[earlier].word != @shots[later].word }
   }
   claim every i in 1..@shots.size { follows(@shots[i - 1].word, @shots[i]) }
+  // Every shot was legal when it was played, and flew down the lane that the rules give it.
+  claim rulebook.is_serve(@shots[0])
+  claim every i in 1..@shots.size { rulebook.may_follow(@shots[..i], @shots[i]) }
 
 spec fn follows(ball: Word, shot: Shot) -> Bool {
   match shot.stroke {
@@ -43,6 +47,8 @@ spec fn follows(ball: Word, shot: Shot) -> Bool {
 
 // This is the only way to start a rally. It gives none for a word that can't be served.
 pub fn Rally.serve(server: Side, served: Word) -> Rally? {
+  spec shot = Shot { word: served, lane: 2, stroke: :serve }
+  claim (result is not none) == (all_words.has(served) and rulebook.is_serve(shot))
   claim if result is some(rally) {
     rally.server == server
       and rally.shots.size == 1
@@ -51,20 +57,31 @@ pub fn Rally.serve(server: Side, served: Word) -> Rally? {
   }
 
   if not is_built_in(served) { return none }
-  rally = Rally { server, shots: [Shot { word: served, lane: middle_lane, stroke: :serve }] }
-  if rally.legal_returns().size >= fewest_serve_returns { rally } else { none }
+  shots: List<Shot> = [Shot { word: served, lane: middle_lane, stroke: :serve }]
+  returns = find_returns(shots, not has_ordinary_return(shots))
+  if returns.size >= fewest_serve_returns { Rally { server, shots } } else { none }
 }
 
 // The latest shot, which is the one to be returned.
 pub fn Rally.ball(self) -> read Shot { @shots[@shots.size - 1] }
 
 pub fn Rally.hitter(self, index: Int) -> Side {
+  claim (result == @server) == (index % 2 == 0)
+
   if index % 2 == 0 { @server } else { @server.other() }
 }
 
-pub fn Rally.last_hitter(self) -> Side { @hitter(@shots.size - 1) }
+pub fn Rally.last_hitter(self) -> Side {
+  claim (result == @server) == (@shots.size % 2 == 1)
 
-pub fn Rally.receiver(self) -> Side { @hitter(@shots.size) }
+  @hitter(@shots.size - 1)
+}
+
+pub fn Rally.receiver(self) -> Side {
+  claim result != @last_hitter()
+
+  @hitter(@shots.size)
+}
 
 // The lane that a shot is hit from, where its hitter then waits for the next ball. The receiver of
 // a serve hasn't hit anything yet, so -1 gives the lane that they start in.
@@ -77,62 +94,75 @@ pub fn Rally.run_for(self, index: Int) -> Int {
   lanes_between(@hit_from(index - 1), @shots[index].lane)
 }
 
-pub fn Rally.run(self) -> Int { @run_for(@shots.size - 1) }
+pub fn Rally.run(self) -> Int {
+  claim result == rulebook.lanes_to_run(@shots)
 
-fn Rally.has_played(self, reply: Word) -> Bool { @shots.any(shot => shot.word == reply) }
-
-fn Rally.is_ordinary_return(self, reply: Word) -> Bool {
-  claim result == (differ_in_one_lane(@ball().word, reply) and @is_new(reply))
-
-  changed_lane(@ball().word, reply) is not none and not @has_played(reply)
+  @run_for(@shots.size - 1)
 }
 
 // The receiver is stranded by a long run, or by having no ordinary return left.
 pub fn Rally.is_stranded(self) -> Bool {
-  spec has_ordinary_return = any reply in all_words {
-    differ_in_one_lane(@ball().word, reply) and @is_new(reply)
-  }
+  claim result == rulebook.is_stranded(@shots)
 
-  spec waiting_in = if @shots.size >= 3 { @shots[@shots.size - 3].lane } else { 2 }
-  claim result == ((@ball().lane - waiting_in).abs() >= 3 or not has_ordinary_return)
-
-  @run() >= stranding_run or not all_words.any(reply => @is_ordinary_return(reply))
+  @run() >= stranding_run or not has_ordinary_return(@shots)
 }
 
-spec fn differ_in_one_lane(from: Word, to: Word) -> Bool {
-  any lane in 0..lane_count { differ_only_in(from, to, lane) }
-}
-
-spec fn Rally.is_new(self, reply: Word) -> Bool {
-  every shot in @shots { shot.word != reply }
-}
-
-pub spec fn Rally.is_legal(self, reply: Word) -> Bool {
-  ball = @ball().word
-  is_tweener = @is_stranded() and is_permutation(ball.bytes, reply.bytes)
-  all_words.has(reply) and @is_new(reply) and (differ_in_one_lane(ball, reply) or is_tweener)
-}
+pub spec fn Rally.is_legal(self, reply: Word) -> Bool { rulebook.is_legal(@shots, reply) }
 
 // Every word that the receiver may play, with the commonest first.
 pub fn Rally.legal_returns(self) -> List<Word> {
-  claim result == all_words.filter(reply => @is_legal(reply))
+  claim result == rulebook.legal_returns(@shots)
 
-  is_stranded = @is_stranded()
-  all_words.filter(reply => {
-    @is_ordinary_return(reply)
-      or (is_stranded and is_anagram(@ball().word, reply) and not @has_played(reply))
-  })
+  find_returns(@shots, @is_stranded())
 }
+
+// These take the shots alone, since a serve has to be checked before it's a Rally.
+fn find_returns(shots: [Shot], is_stranded: Bool) -> List<Word> {
+  proved require shots.size >= 1 and is_stranded == rulebook.is_stranded(shots)
+  claim result == rulebook.legal_returns(shots)
+
+  ball = shots[shots.size - 1].word
+  var found = List<Word>()
+  for at, reply in all_words {
+    invariant found == all_words[..at].filter(entry => rulebook.is_legal(shots, entry))
+
+    is_return = is_ordinary_return(shots, reply)
+      or (is_stranded and is_anagram(ball, reply) and not has_played(shots, reply))
+    prove is_return == rulebook.is_legal(shots, reply)
+    if is_return { found.push(reply) }
+  }
+
+  found
+}
+
+fn has_ordinary_return(shots: [Shot]) -> Bool {
+  require shots.size >= 1
+
+  all_words.any(reply => is_ordinary_return(shots, reply))
+}
+
+fn is_ordinary_return(shots: [Shot], reply: Word) -> Bool {
+  require shots.size >= 1
+  claim result
+    == (rulebook.differ_in_one_lane(shots[shots.size - 1].word, reply)
+      and rulebook.is_new(shots, reply))
+
+  changed_lane(shots[shots.size - 1].word, reply) is not none and not has_played(shots, reply)
+}
+
+fn has_played(shots: [Shot], reply: Word) -> Bool { shots.any(shot => shot.word == reply) }
 
 pub fn Rally.play(edit self, reply: Word) {
   claim succeeds == (old self).is_legal(reply)
   claim if fails { identical(self, old self) }
   claim if succeeds {
-    @server == old @server and @shots == old @shots + [@ball()] and @ball().word == reply
+    @server == old @server
+      and @shots == old @shots + [rulebook.shot_for(old @shots, reply)]
+      and @ball().word == reply
   }
 
   if not is_built_in(reply) { fail Refusal.unknown_word }
-  if @has_played(reply) { fail Refusal.already_played }
+  if has_played(@shots, reply) { fail Refusal.already_played }
   if changed_lane(@ball().word, reply) is some(lane) {
     @shots.push(Shot { word: reply, lane, stroke: :ordinary })
     return
@@ -147,6 +177,7 @@ pub fn Rally.play(edit self, reply: Word) {
 // An anagram changes several lanes, and flies down whichever of them is farthest from the opponent.
 // A tie goes to the left.
 fn tweener_lane(from: Word, to: Word, opponent: Lane) -> Lane {
+  claim if from != to { result == rulebook.lane_for(from, to, opponent) }
   claim every lane in 0..lane_count {
     if from[lane] != to[lane] {
       from[result] != to[result] and (result - opponent).abs() >= (lane - opponent).abs()

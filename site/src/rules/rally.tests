@@ -56,3 +56,8 @@ test "a tweener never flies down a lane whose letter stayed" {
   expect tweener_lane("trail", "trial", 4) == 2
   expect tweener_lane("spare", "pears", 2) == 0
 }
+
+test "a tweener is aimed from where the opponent stands, and not from where the ball is" {
+  // MELON changes lanes 0 and 2. The ball is in the first, and the opponent in the second.
+  expect rally_of("demon lemon melon").ball().lane == 0
+}
