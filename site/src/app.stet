@@ -16,7 +16,7 @@ task keep_time {
   var last_frame = (await Window.next_frame()).to_int_clamped()
   loop {
     now = (await Window.next_frame()).to_int_clamped()
-    elapsed = min(now - last_frame, longest_frame)
+    elapsed = (now - last_frame).clamp(0, longest_frame)
     projector.advance(elapsed)
     session.advance(elapsed)
     last_frame = now

@@ -40,7 +40,7 @@ pub fn Contest.answer(edit self, reply: Word) {
   if edit @phase is :playing(point) { point.answer(reply, edit @rng) }
 }
 
-pub fn Contest.advance(edit self, time: Int) {
+pub fn Contest.advance(edit self, time: Size) {
   if edit @phase is :playing(point) | :point_over(point) { point.advance(time, edit @rng) }
   if @phase is :playing(point) and point.is_over() {
     @score.award_point(point.rally.last_hitter())

@@ -3,6 +3,7 @@ import random { Rng }
 import ./computer
 import ./dictionary { Level }
 import ./rally { Rally }
+import ./rulebook
 import ./timing { Pace, computer_time, human_time }
 import ./word { Word }
 
@@ -14,16 +15,57 @@ pub const swing_time = 250
 const unplayable_time = 900
 
 pub type Point {
-  level: Level,
-  pace: Pace,
+  pub readonly level: Level,
+  pub readonly pace: Pace,
   pub readonly rally: Rally,
   pub readonly flight: Flight,
   // The flight that the person last cut short by answering.
   pub readonly answered_flight: Flight? = none,
 }
   claim if @flight.computer_reply is some(reply) {
-    @rally.receiver() == :computer and @level.knows(reply)
+    @rally.receiver() == :computer and @level.knows(reply) and @rally.is_legal(reply)
   }
+  claim is_flight_of(@flight, @rally, @pace)
+  claim @flight.age >= 0 and 0 <= @flight.windup <= 800
+  // The computer never loses a point with a word in hand.
+  claim if @flight.computer_reply is not none { not @flight.has_arrived() }
+
+spec fn is_flight_of(flight: Flight, rally: Rally, pace: Pace) -> Bool {
+  flight.returns == rulebook.legal_returns(rally.shots)
+    and flight.is_stranding == rulebook.is_stranded(rally.shots)
+    and flight.time_limit == time_allowed(rally, pace)
+}
+
+// These are the README's times, written out apart from the table that the code reads.
+spec fn time_allowed(rally: Rally, pace: Pace) -> Int {
+  if rulebook.legal_returns(rally.shots).size == 0 { return 900 }
+  seconds = 20 - 3 * rulebook.lanes_to_run(rally.shots)
+  if rally.receiver() == :computer { return seconds * 125 }
+  match pace {
+    :relaxed => seconds * 2_000
+    :standard => seconds * 1_000
+    :quick => seconds * 600
+  }
+}
+
+pub spec fn Flight.has_arrived(self) -> Bool { @age >= @windup + @time_limit }
+
+// Whether the person's clock is running.
+pub spec fn Point.is_in_time(self) -> Bool {
+  @rally.receiver() == :human and @flight.age >= @flight.windup and not @flight.has_arrived()
+}
+
+// These compare the clocks of any two points, and not just the table of times.
+pub proof fn longer_run_shortens_the_clock(near: Point, far: Point) {
+  require near.pace == far.pace and near.rally.receiver() == far.rally.receiver()
+  require near.flight.returns.size > 0 and near.rally.run() < far.rally.run()
+  claim far.flight.time_limit < near.flight.time_limit
+}
+
+pub proof fn person_has_time_to_type(point: Point, reply: Word) {
+  require point.rally.receiver() == :human and point.rally.is_legal(reply)
+  claim point.flight.time_limit >= 4_000
+}
 
 pub data Flight {
   returns: List<Word>,
@@ -49,8 +91,10 @@ pub fn Flight.share_used(self) -> F64 { 1.0 - F64(@time_left()) / F64(@time_limi
 
 fn launch(rally: Rally, level: Level, pace: Pace, windup: Int, edit rng: Rng) -> Flight {
   claim if result.computer_reply is some(reply) {
-    rally.receiver() == :computer and level.knows(reply)
+    rally.receiver() == :computer and level.knows(reply) and rally.is_legal(reply)
   }
+
+  claim is_flight_of(result, rally, pace) and result.windup == windup and result.age == 0
 
   returns = rally.legal_returns()
   is_to_human = rally.receiver() == :human
@@ -61,17 +105,26 @@ fn launch(rally: Rally, level: Level, pace: Pace, windup: Int, edit rng: Rng) ->
 }
 
 pub fn Point.new(take serve: Rally, level: Level, pace: Pace, edit rng: Rng) -> Point {
+  claim identical(result.rally, old serve) and result.level == level and result.pace == pace
+  claim result.flight.age == 0
+
   flight = launch(serve, level, pace, toss_time, edit rng)
   Point { level, pace, rally: serve, flight }
 }
 
 // When a point is over, whoever hit the last shot has won it.
-pub fn Point.is_over(self) -> Bool { @flight.time_left() == 0 }
+pub fn Point.is_over(self) -> Bool {
+  claim result == @flight.has_arrived()
+
+  @flight.time_left() == 0
+}
 
 // This leaves out a shot that's still being wound up.
 pub fn Point.shots_struck(self) -> Int { @rally.shots.size - Int(not @flight.is_struck()) }
 
 pub fn Point.awaits_human(self) -> Bool {
+  claim result == (@is_in_time() and rulebook.legal_returns(@rally.shots).size > 0)
+
   @rally.receiver() == :human
     and @flight.is_struck()
     and not @is_over()
@@ -82,6 +135,8 @@ pub fn Point.awaits_human(self) -> Bool {
 // nothing.
 pub fn Point.answer(edit self, reply: Word, edit rng: Rng) {
   claim if fails or not (old self).awaits_human() { identical(self, old self) }
+  claim fails == ((old self).awaits_human() and not (old @rally).is_legal(reply))
+  claim @follows_answer(old self, reply)
 
   if not @awaits_human() { return }
   @rally.play(reply)
@@ -89,7 +144,19 @@ pub fn Point.answer(edit self, reply: Word, edit rng: Rng) {
   @answered_flight = replace(edit @flight, next)
 }
 
-pub fn Point.advance(edit self, time: Int, edit rng: Rng) {
+// A legal word that's typed in time is played, and the computer's clock starts afresh. No other
+// word changes anything.
+pub spec fn Point.follows_answer(self, earlier: Point, reply: Word) -> Bool {
+  if earlier.is_in_time() and earlier.rally.is_legal(reply) {
+    @follows_shot(earlier, reply)
+  } else {
+    identical(self, earlier)
+  }
+}
+
+pub fn Point.advance(edit self, time: Size, edit rng: Rng) {
+  claim @follows_wait(old self, time)
+
   // Time alone never plays a shot for the person, or a word that the computer doesn't know.
   claim identical(@rally, old @rally)
     or ((old @rally).receiver() == :computer and @level.knows(@rally.ball().word))
@@ -99,4 +166,27 @@ pub fn Point.advance(edit self, time: Int, edit rng: Rng) {
   reply = @flight.computer_reply.take() else return
   @rally.play(reply) catch _ { panic("the computer only chooses legal returns") }
   @flight = launch(@rally, @level, @pace, 0, edit rng)
+}
+
+// The clock runs by just the time that passed, until the ball reaches a computer that has a reply.
+pub spec fn Point.follows_wait(self, earlier: Point, time: Size) -> Bool {
+  flight = earlier.flight
+  if flight.computer_reply is some(reply)
+      and flight.age + time >= flight.windup + flight.time_limit {
+    return @follows_shot(earlier, reply)
+  }
+
+  @flight.age == flight.age + time
+    and identical(@flight, Flight { ..flight, age: @flight.age })
+    and identical(@rally, earlier.rally)
+    and @level == earlier.level
+    and @pace == earlier.pace
+}
+
+spec fn Point.follows_shot(self, earlier: Point, reply: Word) -> Bool {
+  @rally.shots == earlier.rally.shots + [rulebook.shot_for(earlier.rally.shots, reply)]
+    and @rally.server == earlier.rally.server
+    and @flight.age == 0
+    and @level == earlier.level
+    and @pace == earlier.pace
 }

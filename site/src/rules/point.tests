@@ -57,3 +57,12 @@ test "a ball with no legal return ends the point at once" {
   point.advance(1_000, edit rng)
   expect point.is_over()
 }
+
+test "a word typed in the last millisecond is played" {
+  (pace, time) = each((Pace.relaxed, 22_000), (Pace.standard, 11_000), (Pace.quick, 6_600))
+  var rng = random.new(1)
+  var point = Point(rally_of("shark share stare spare"), :rookie, pace, edit rng)
+  point.advance(toss_time + time - 1, edit rng)
+  point.answer("pears", edit rng)
+  expect point.rally.ball().word == "pears" and not point.is_over()
+}

@@ -40,7 +40,7 @@ task pause_when_away {
   }
 }
 
-pub fn advance(elapsed: Int) {
+pub fn advance(elapsed: Size) {
   if @is_paused { return }
   was_rallying = @is_rallying
   if edit @current is some(playing) { playing.advance(elapsed) }
