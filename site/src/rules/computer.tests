@@ -1,9 +1,14 @@
 import ./helpers { rally_of }
+import ./point { Point }
+import ./rally { Side }
 
-fn choices(text: Str, level: Level) -> List<Word?> {
-  played = rally_of(text)
+fn choices(text: Str, level: Level, server: Side = :human) -> List<Word?> {
+  played = rally_of(text, server: server)
   var rng = random.new(1), chosen = List<Word?>()
-  for _ in 0..100 { chosen.push(choose_return(played, level, edit rng)) }
+  for _ in 0..100 {
+    chosen.push(Point(played, level, :standard, edit rng).flight.computer_reply)
+  }
+
   chosen
 }
 
@@ -29,5 +34,30 @@ test "the computer misses more after a longer run" {
   // A rookie knows one return of each. It has 2.5 s for APPLE and 1.75 s for MELON, and a word can
   // take 3.2 s, so it should find about 78 and 55 in a hundred.
   expect 70 <= choices("apply", :rookie).count(choice => choice == "apple") <= 88
-  expect 45 <= choices("demon lemon", :rookie).count(choice => choice == "melon") <= 65
+  expect 45
+    <= choices("demon lemon", :rookie, server: :computer).count(choice => choice == "melon")
+    <= 65
+}
+
+test "a word that comes to mind as the ball arrives is too late" {
+  played = rally_of("apply")
+  thoughts = [Thought { word: "amply", time: 500 }, Thought { word: "apple", time: 1_000 }]
+  expect choose_return(played, thoughts, 500) is none
+  expect choose_return(played, thoughts, 1_000) == "amply"
+  expect choose_return(played, thoughts, 1_001) == "apple"
+}
+
+test "each level's words come to mind evenly over its own span of time" {
+  (level, span) =
+    each((Level.rookie, 3_200), (Level.club, 2_700), (Level.pro, 2_300), (Level.legend, 2_000))
+  played = rally_of("share")
+  var rng = random.new(1), times = List<Int>()
+  while times.size < 2_000 {
+    times.append(think(played, level, edit rng).map(thought => thought.time))
+  }
+
+  expect span - 20 <= (times.max() else 0) < span
+  for quarter in 0..4 {
+    expect 440 <= times[..2_000].count(time => time * 4 / span == quarter) <= 560
+  }
 }

@@ -1,6 +1,6 @@
 // One point as it's played: a rally, and the clock that runs on its latest shot.
 import random { Rng }
-import ./computer
+import ./computer { Thought }
 import ./dictionary { Level }
 import ./rally { Rally }
 import ./rulebook
@@ -26,6 +26,7 @@ pub type Point {
     @rally.receiver() == :computer and @level.knows(reply) and @rally.is_legal(reply)
   }
   claim is_flight_of(@flight, @rally, @pace)
+  claim if @rally.receiver() == :computer { is_computers_answer(@flight, @rally, @level) }
   claim @flight.age >= 0 and 0 <= @flight.windup <= 800
   // The computer never loses a point with a word in hand.
   claim if @flight.computer_reply is not none { not @flight.has_arrived() }
@@ -34,6 +35,11 @@ spec fn is_flight_of(flight: Flight, rally: Rally, pace: Pace) -> Bool {
   flight.returns == rulebook.legal_returns(rally.shots)
     and flight.is_stranding == rulebook.is_stranded(rally.shots)
     and flight.time_limit == time_allowed(rally, pace)
+}
+
+spec fn is_computers_answer(flight: Flight, rally: Rally, level: Level) -> Bool {
+  computer.are_thoughts_of(flight.thoughts, rally, level)
+    and computer.is_best_choice(flight.computer_reply, rally, flight.thoughts, flight.time_limit)
 }
 
 // These are the README's times, written out apart from the table that the code reads.
@@ -67,9 +73,21 @@ pub proof fn person_has_time_to_type(point: Point, reply: Word) {
   claim point.flight.time_limit >= 4_000
 }
 
+// With time for its slowest word, the computer needs no luck. It can't miss a ball that it knows a
+// return of, or pass over a tougher one.
+pub proof fn unhurried_computer_plays_its_best(point: Point, known: Word) {
+  require point.rally.receiver() == :computer
+  require point.flight.time_limit >= computer.slowest_recall(point.level)
+  require point.rally.is_legal(known) and point.level.knows(known)
+  claim point.flight.computer_reply is some(reply)
+    and rulebook.replies_left(point.rally.shots, reply)
+      <= rulebook.replies_left(point.rally.shots, known)
+}
+
 pub data Flight {
   returns: List<Word>,
   is_stranding: Bool,
+  thoughts: List<Thought>,
   // The computer decides as soon as the ball is hit, and plays this word when the ball arrives.
   computer_reply: Word?,
   windup: Int,
@@ -95,13 +113,22 @@ fn launch(rally: Rally, level: Level, pace: Pace, windup: Int, edit rng: Rng) ->
   }
 
   claim is_flight_of(result, rally, pace) and result.windup == windup and result.age == 0
+  claim if rally.receiver() == :computer { is_computers_answer(result, rally, level) }
 
   returns = rally.legal_returns()
   is_to_human = rally.receiver() == :human
-  computer_reply = if is_to_human { none } else { computer.choose_return(rally, level, edit rng) }
   time = if is_to_human { human_time(rally.run(), pace) } else { computer_time(rally.run()) }
   time_limit = if returns.is_empty() { unplayable_time } else { time }
-  Flight { returns, is_stranding: rally.is_stranded(), computer_reply, windup, time_limit }
+  thoughts: List<Thought> = if is_to_human { [] } else { computer.think(rally, level, edit rng) }
+  computer_reply = computer.choose_return(rally, thoughts, time_limit)
+  Flight {
+    returns,
+    is_stranding: rally.is_stranded(),
+    thoughts,
+    computer_reply,
+    windup,
+    time_limit,
+  }
 }
 
 pub fn Point.new(take serve: Rally, level: Level, pace: Pace, edit rng: Rng) -> Point {

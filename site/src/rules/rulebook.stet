@@ -91,3 +91,10 @@ pub spec fn may_follow(shots: [Shot], next: Shot) -> Bool {
 
   is_legal(shots, next.word) and next == shot_for(shots, next.word)
 }
+
+// How many legal returns the opponent would have, if this word were played.
+pub spec fn replies_left(shots: [Shot], reply: Word) -> Int {
+  require shots.size >= 1
+
+  legal_returns(shots + [shot_for(shots, reply)]).size
+}
