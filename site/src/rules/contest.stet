@@ -3,7 +3,7 @@ import random { Rng }
 import ./dictionary { Level }
 import ./highlight
 import ./point { Point }
-import ./rally { Rally }
+import ./rally { Rally, Side }
 import ./score { Score }
 import ./serves
 import ./timing { Pace }
@@ -21,8 +21,34 @@ pub type Contest {
   pub readonly score: Score = Score(),
   pub readonly finished_rallies: List<Rally> = [],
 }
+  claim if @phase is :choosing_serve(offers) {
+    @score.server() == :human and offers.size == 3 and serves.are_everyday_serves(offers, :human)
+  }
+  claim if @phase is :playing(point) {
+    point.level == @level
+      and point.pace == @pace
+      and point.rally.server == @score.server()
+      and keeps_to_level(point.rally, @level)
+  }
+  claim every rally in @finished_rallies { keeps_to_level(rally, @level) }
+
+spec fn keeps_to_level(rally: Rally, level: Level) -> Bool {
+  every i in 0..rally.shots.size {
+    if rally.hitter(i) == :computer { level.knows(rally.shots[i].word) }
+  }
+}
+
+spec fn Contest.has_settings_of(self, other: Contest) -> Bool {
+  @level == other.level and @pace == other.pace
+}
+
+spec fn is_just_served(point: Point, server: Side) -> Bool {
+  serves.is_everyday_serve(point.rally, server) and point.flight.age == 0
+}
 
 pub fn Contest.new(level: Level, pace: Pace, seed: Int) -> Contest {
+  claim result.level == level and result.pace == pace and result.phase is :choosing_serve(_)
+
   var rng = random.new(seed)
   phase = Phase.choosing_serve(serves.draw(:human, serves_offered, edit rng))
   Contest { rng, level, pace, phase }
@@ -30,6 +56,18 @@ pub fn Contest.new(level: Level, pace: Pace, seed: Int) -> Contest {
 
 // Returns false unless the word is one of the serves on offer.
 pub fn Contest.serve(edit self, chosen: Word) -> Bool {
+  claim @has_settings_of(old self)
+  claim result
+    == (old @phase is :choosing_serve(offered)
+      and any offer in offered { offer.shots[0].word == chosen })
+  claim if result {
+    @phase is :playing(point)
+      and is_just_served(point, :human)
+      and point.rally.shots[0].word == chosen
+  } else {
+    identical(self, old self)
+  }
+
   :choosing_serve(offers) = @phase else return false
   serve = offers.first_where(offer => offer.ball().word == chosen) else return false
   @phase = :playing(Point(copy serve, @level, @pace, edit @rng))
@@ -37,10 +75,24 @@ pub fn Contest.serve(edit self, chosen: Word) -> Bool {
 }
 
 pub fn Contest.answer(edit self, reply: Word) {
+  claim @has_settings_of(old self)
+  claim if old @phase is :playing(earlier) {
+    @phase is :playing(later) and later.follows_answer(earlier, reply)
+  } else {
+    identical(self, old self)
+  }
+
   if edit @phase is :playing(point) { point.answer(reply, edit @rng) }
 }
 
 pub fn Contest.advance(edit self, time: Size) {
+  claim @has_settings_of(old self)
+  claim if old @phase is :playing(earlier) | :point_over(earlier) {
+    @phase is :playing(later) | :point_over(later) and later.follows_wait(earlier, time)
+  } else {
+    identical(self, old self)
+  }
+
   if edit @phase is :playing(point) | :point_over(point) { point.advance(time, edit @rng) }
   if @phase is :playing(point) and point.is_over() {
     @score.award_point(point.rally.last_hitter())
@@ -51,6 +103,13 @@ pub fn Contest.advance(edit self, time: Size) {
 
 // This does nothing during a point, or once the match is won.
 pub fn Contest.start_next_point(edit self) {
+  claim @has_settings_of(old self)
+  claim if old @phase is :point_over(_) and (old @score).winner() is none {
+    @phase is :choosing_serve(_) or (@phase is :playing(point) and is_just_served(point, :computer))
+  } else {
+    identical(self, old self)
+  }
+
   if @phase is not :point_over(_) or @score.winner() is not none { return }
   @phase = match @score.server() {
     :human => :choosing_serve(serves.draw(:human, serves_offered, edit @rng))
@@ -68,6 +127,9 @@ pub fn Contest.point(self) -> read Point? {
 
 // Whether it's the person's turn to type a word.
 pub fn Contest.awaits_human(self) -> Bool {
+  claim result
+    == (@phase is :choosing_serve(_) or (@phase is :playing(played) and played.awaits_human()))
+
   match @phase {
     :choosing_serve(_) => true
     :playing(point) => point.awaits_human()
