@@ -4,7 +4,7 @@ import ./dictionary { Level }
 import ./highlight
 import ./point { Point }
 import ./rally { Rally, Side }
-import ./score { Score }
+import ./score { Board, Score }
 import ./serves
 import ./timing { Pace }
 import ./word { Word }
@@ -31,6 +31,18 @@ pub type Contest {
       and keeps_to_level(point.rally, @level)
   }
   claim every rally in @finished_rallies { keeps_to_level(rally, @level) }
+  // Each finished rally is scored once, and nothing else is.
+  claim @score.board() == board_after(@finished_rallies)
+  claim match @phase {
+    :choosing_serve(_) => @score.winner() is none
+    :playing(point) => @score.winner() is none and not point.is_over()
+    :point_over(point) => point.is_over() and @finished_rallies.last() == point.rally
+  }
+
+spec fn board_after(rallies: [Rally]) -> Board {
+  last = rallies.last() else return Board {}
+  board_after(rallies[..rallies.size - 1]).after(last.last_hitter())
+}
 
 spec fn keeps_to_level(rally: Rally, level: Level) -> Bool {
   every i in 0..rally.shots.size {
@@ -48,6 +60,7 @@ spec fn is_just_served(point: Point, server: Side) -> Bool {
 
 pub fn Contest.new(level: Level, pace: Pace, seed: Int) -> Contest {
   claim result.level == level and result.pace == pace and result.phase is :choosing_serve(_)
+  claim result.finished_rallies.is_empty()
 
   var rng = random.new(seed)
   phase = Phase.choosing_serve(serves.draw(:human, serves_offered, edit rng))
@@ -56,7 +69,7 @@ pub fn Contest.new(level: Level, pace: Pace, seed: Int) -> Contest {
 
 // Returns false unless the word is one of the serves on offer.
 pub fn Contest.serve(edit self, chosen: Word) -> Bool {
-  claim @has_settings_of(old self)
+  claim @has_settings_of(old self) and @finished_rallies == old @finished_rallies
   claim result
     == (old @phase is :choosing_serve(offered)
       and any offer in offered { offer.shots[0].word == chosen })
@@ -75,7 +88,7 @@ pub fn Contest.serve(edit self, chosen: Word) -> Bool {
 }
 
 pub fn Contest.answer(edit self, reply: Word) {
-  claim @has_settings_of(old self)
+  claim @has_settings_of(old self) and @finished_rallies == old @finished_rallies
   claim if old @phase is :playing(earlier) {
     @phase is :playing(later) and later.follows_answer(earlier, reply)
   } else {
@@ -87,6 +100,14 @@ pub fn Contest.answer(edit self, reply: Word) {
 
 pub fn Contest.advance(edit self, time: Size) {
   claim @has_settings_of(old self)
+  claim if old @phase is :playing(_) and @phase is :point_over(ended) {
+    @finished_rallies == old @finished_rallies + [ended.rally]
+  } else {
+    @finished_rallies == old @finished_rallies
+  }
+
+  // Once the match is won, only the last ball rolls on.
+  claim if (old @score).winner() is not none { @score == old @score and @phase is :point_over(_) }
   claim if old @phase is :playing(earlier) | :point_over(earlier) {
     @phase is :playing(later) | :point_over(later) and later.follows_wait(earlier, time)
   } else {
@@ -103,7 +124,7 @@ pub fn Contest.advance(edit self, time: Size) {
 
 // This does nothing during a point, or once the match is won.
 pub fn Contest.start_next_point(edit self) {
-  claim @has_settings_of(old self)
+  claim @has_settings_of(old self) and @finished_rallies == old @finished_rallies
   claim if old @phase is :point_over(_) and (old @score).winner() is none {
     @phase is :choosing_serve(_) or (@phase is :playing(point) and is_just_served(point, :computer))
   } else {
@@ -137,4 +158,11 @@ pub fn Contest.awaits_human(self) -> Bool {
   }
 }
 
-pub fn Contest.best_rally(self) -> Rally? { highlight.best_of(@finished_rallies) }
+pub fn Contest.best_rally(self) -> Rally? {
+  claim highlight.is_best_of(result, @finished_rallies)
+
+  // A match that's won always has a rally to replay.
+  claim if @score.winner() is not none { result is not none }
+
+  highlight.best_of(@finished_rallies)
+}
