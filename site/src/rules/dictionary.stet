@@ -1,5 +1,5 @@
 // The built-in words. A person may play any of them, and the computer only those of its level.
-import ./word { Word }
+import ./word { Word, is_all_letters }
 
 // Each level knows its own list of words, and those of the levels before it.
 pub table Level | title: Str {
@@ -37,7 +37,15 @@ fn read_lists() -> Map<Word, Level> {
   levels
 }
 
-pub const all_words: List<Word> = first_levels.keys()
+pub type WordList = List<Word> where it.all(is_all_letters)
+
+pub const all_words: WordList = first_levels.keys()
+
+// So no part of a built-in word can be taken for a hint's `?` or a link's `-`.
+pub proof fn has_only_letters(entry: Word) {
+  require all_words.has(entry)
+  claim every lane in 0..5 { entry[lane] is 'a'..='z' }
+}
 
 pub fn is_built_in(entry: Word) -> Bool { all_words.has(entry) }
 

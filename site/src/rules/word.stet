@@ -7,6 +7,8 @@ pub type Lane = Int where 0 <= it < lane_count
 
 pub type Word = Text where it.size == lane_count
 
+pub fn is_all_letters(word: Word) -> Bool { word.bytes.all(letter => letter is 'a'..='z') }
+
 // The one lane in which two words differ. It's none if they differ in no lane, or in several.
 pub fn changed_lane(from: Word, to: Word) -> Lane? {
   claim every lane in 0..lane_count { (result == lane) == differ_only_in(from, to, lane) }
