@@ -79,6 +79,16 @@ pub fn Score.points_text(self, side: Side) -> Text {
 
 // What hangs on the next point, if anything does.
 pub fn Score.stakes(self) -> Text? {
+  spec now = @board()
+  spec if_held = now.after(now.server())
+  spec if_lost = now.after(now.server().other())
+  spec ends_match = not now.is_won() and (if_held.is_won() or if_lost.is_won())
+  claim (result == "Match point") == ends_match
+  claim (result == "Game point") == (if_held.games_played() > now.games_played() and not ends_match)
+  claim (result == "Break point")
+    == (if_lost.games_played() > now.games_played() and not ends_match)
+  claim (result == "Deuce") == (@points.human >= 3 and @points.human == @points.computer)
+
   if @winner() is not none { return none }
   for side in Side.all {
     var after = copy self
@@ -101,8 +111,10 @@ pub spec data Board {
 
 pub spec fn Board.is_won(self) -> Bool { @human_games == 2 or @computer_games == 2 }
 
+spec fn Board.games_played(self) -> Int { @human_games + @computer_games }
+
 pub spec fn Board.server(self) -> Side {
-  if @human_games + @computer_games is 0 | 2 { :human } else { :computer }
+  if @games_played() is 0 | 2 { :human } else { :computer }
 }
 
 // A game takes four points and a lead of two, so it goes to a winner who had three and was ahead.
