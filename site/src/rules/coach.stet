@@ -1,4 +1,5 @@
 // The hint that a person gets once half of their time has gone.
+import ./dictionary { has_only_letters }
 import ./point { Point }
 import ./rulebook
 import ./word { Word, changed_lane }
@@ -12,12 +13,16 @@ pub fn hint(point: Point) -> Text? {
     point.rally.is_legal(commonest) and is_hint_for(pattern, point.rally.ball().word, commonest)
   }
 
+  claim never panics
+
   // It never gives the whole word away.
   claim if result is some(pattern) { pattern.bytes.has('?') }
 
   flight = point.flight
   if not point.awaits_human() or 2 * flight.time_left() > flight.time_limit { return none }
-  hide_part(point.rally.ball().word, try flight.returns.first())
+  reply = try flight.returns.first()
+  proof has_only_letters(reply)
+  hide_part(point.rally.ball().word, reply)
 }
 
 fn hide_part(ball: Word, reply: Word) -> Text {

@@ -62,3 +62,27 @@ test "whole matches keep the rules" {
     }
   }
 }
+
+// The claims say what each call does. This shows that the calls add up to a match that ends.
+test "a match comes to an end, even if calls come out of turn" (
+  level: Level,
+  pace: Pace,
+  seed: u16,
+) {
+  set_time_limit(120s)
+  var contest = Contest(level, pace, seed), rng = random.new(seed)
+  for _ in 0..5_000 {
+    returns = contest.point()?.flight.returns else offered(contest)
+    attempt = rng.choice(if rng.chance(0.5) { returns[..] } else { all_words[..] }) else "zzzzz"
+    match rng.below(4) {
+      0 => _ = contest.serve(attempt)
+      1 => contest.answer(attempt) catch _ {}
+      2 => contest.advance(rng.below(20_000))
+      else => contest.start_next_point()
+    }
+  }
+
+  winner = contest.score.winner()
+  expect winner is not none and contest.finished_rallies.last()?.last_hitter() == winner
+  expect contest.finished_rallies.count(rally => rally.last_hitter() == winner) >= 8
+}

@@ -13,3 +13,25 @@ test "the legend knows every built-in word, and nothing else" {
   expect Level.legend.vocabulary() == all_words
   expect not is_built_in("zzzzz") and not Level.legend.knows("zzzzz")
 }
+
+const rookie_file: Str = embed "words/rookie.txt"
+const club_file: Str = embed "words/club.txt"
+const pro_file: Str = embed "words/pro.txt"
+const legend_file: Str = embed "words/legend.txt"
+
+// The claims take `knows` on trust, so this tries every word at every level.
+test "a level knows just the words of its own file and the earlier ones, and says how many" {
+  (level, files_known) = each((Level.rookie, 1), (Level.club, 2), (Level.pro, 3), (Level.legend, 4))
+  var listed = List<Word>(), known = 0
+  for index, file in [rookie_file, club_file, pro_file, legend_file] {
+    for text in file.words() {
+      entry = Word.of(text) else panic("{text} isn't five letters")
+      expect level.knows(entry) == (index < files_known)
+      listed.push(entry)
+      known += Int(index < files_known)
+    }
+  }
+
+  expect level.vocabulary_size() == known
+  expect all_words == listed
+}

@@ -69,6 +69,7 @@ spec fn spells(parts: [[u8]], server: Side, shots: [Shot]) -> Bool {
 // The text may come from anywhere, so this plays the rally again, and gives none if it breaks a
 // rule.
 pub fn parse(text: Str) -> Rally? {
+  claim never panics
   claim if result is some(found) { spells(text.bytes.parts('-'), found.server, found.shots) }
   claim every meant: Rally {
     if spells(text.bytes.parts('-'), meant.server, meant.shots) { result == meant }

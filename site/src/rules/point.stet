@@ -164,6 +164,7 @@ pub fn Point.answer(edit self, reply: Word, edit rng: Rng) {
   claim if fails or not (old self).awaits_human() { identical(self, old self) }
   claim fails == ((old self).awaits_human() and not (old @rally).is_legal(reply))
   claim @follows_answer(old self, reply)
+  claim never panics
 
   if not @awaits_human() { return }
   @rally.play(reply)
@@ -183,17 +184,20 @@ pub spec fn Point.follows_answer(self, earlier: Point, reply: Word) -> Bool {
 
 pub fn Point.advance(edit self, time: Size, edit rng: Rng) {
   claim @follows_wait(old self, time)
+  claim never panics except [clock_is_full]
 
   // Time alone never plays a shot for the person, or a word that the computer doesn't know.
   claim identical(@rally, old @rally)
     or ((old @rally).receiver() == :computer and @level.knows(@rally.ball().word))
 
-  @flight.age += time
+  @flight.age = @flight.age.checked_add(time) else clock_is_full()
   if @flight.time_left() > 0 { return }
   reply = @flight.computer_reply.take() else return
   @rally.play(reply) catch _ { panic("the computer only chooses legal returns") }
   @flight = launch(@rally, @level, @pace, 0, edit rng)
 }
+
+fn clock_is_full() -> never { panic("a ball has been in flight for millions of years") }
 
 // The clock runs by just the time that passed, until the ball reaches a computer that has a reply.
 pub spec fn Point.follows_wait(self, earlier: Point, time: Size) -> Bool {
