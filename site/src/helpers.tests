@@ -14,6 +14,13 @@ pub fn start_match() -> BrowserTab {
   tab
 }
 
+pub fn choose_in_another_tab(opponent: Str, pace: Str) {
+  other = open_page()
+  other.click(css("button", showing: opponent))
+  other.click(pace)
+  other.close()
+}
+
 pub fn text_of(tab: BrowserTab, selector: Str) -> Text { tab.texts(css(selector)).join(" | ") }
 
 pub fn type_word(tab: BrowserTab, text: Str) {

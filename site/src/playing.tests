@@ -89,3 +89,32 @@ test "the coach gives a hint late in a turn, unless hints are turned off" {
   wait(11s)
   expect text_of(tab, "#detail").starts_with("Coach: try ") == wants_hints
 }
+
+test "the hint on the page is the commonest return, less its new letter" {
+  tab = start_match()
+  serve_until_returned(tab)
+  played = rally_words(tab)
+  reply = ordinary_returns(played)[0]
+  lane = changed_lanes(played[1], reply)[0]
+  wait(11s)
+  expect text_of(tab, "#detail").lower_ascii() == "coach: try {reply[..lane]}?{reply[lane + 1..]}"
+}
+
+test "a key that's held down types one letter" {
+  tab = start_match()
+  tab.key_down("z")
+  tab.key_repeat("z")
+  tab.key_up("z")
+  type_word(tab, "ebra")
+  expect text_of(tab, "#detail") == "ZEBRA isn't one of your three serves."
+}
+
+test "a stall in the browser costs only a quarter of a second" {
+  tab = start_match()
+  serve_until_returned(tab)
+  played = rally_words(tab)
+  run = (changed_lanes(played[0], played[1])[0] - 2).abs()
+  tab.set_frame_rate(1)
+  wait(25s)
+  expect tab.texts(role(:timer)) == ["{14 - 3 * run} s"]
+}

@@ -31,3 +31,9 @@ test "a link to a rally that breaks a rule opens the lobby" {
   tab = open_page("/?rally=human-stare-share-stare")
   expect tab.is_visible("That link doesn't hold a legal rally.") and tab.is_visible("Play Pip")
 }
+
+test "a link keeps who served" {
+  tab = open_page("/?rally=computer-demon-lemon-melon")
+  wait(4s)
+  expect text_of(tab, ".hitter") == "Robot | Friend | Robot"
+}

@@ -45,6 +45,9 @@ fn runs_forced_by(tab: BrowserTab, hitter: Str) -> Int {
 test "a match ends with its figures and a replay of its best rally" {
   set_time_limit(180s)
   tab = start_match()
+
+  // The trophy and the rematch go by the match that was played, and not by this.
+  helpers.choose_in_another_tab("Serif", "Relaxed")
   var best = List<Text>(), won = 0, lost = 0, own_run = 0, their_run = 0
   loop {
     words = play_point(tab, true)
@@ -69,6 +72,9 @@ test "a match ends with its figures and a replay of its best rally" {
 
   tab.click("Rematch")
   expect text_of(tab, ".games") == "0 | 0" and text_of(tab, "#headline") == "Your serve"
+  expect text_of(tab, ".line strong") == "Pip | You"
+  helpers.serve_until_returned(tab)
+  expect text_of(tab, "[role=timer]") == "{20 - 3 * runs_forced_by(tab, "Pip")} s"
 
   // The win and the rally are still there on the next visit.
   tab.reload()
