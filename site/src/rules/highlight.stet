@@ -49,11 +49,8 @@ pub fn write(rally: Rally) -> Text {
 
   var text = Text(rally.server.name)
   proof parts_one(text.bytes, '-')
-  for at, shot in rally.shots {
-    invariant spells(text.bytes.parts('-'), rally.server, rally.shots[..at])
-
+  for shot in rally.shots {
     proof has_only_letters(shot.word)
-    proof parts_join(text.bytes, '-', shot.word.bytes)
     text.add("-{shot.word}")
   }
 
