@@ -39,25 +39,6 @@ pub type Contest {
     :point_over(point) => point.is_over() and @finished_rallies.last() == point.rally
   }
 
-spec fn board_after(rallies: [Rally]) -> Board {
-  last = rallies.last() else return Board {}
-  board_after(rallies[..rallies.size - 1]).after(last.last_hitter())
-}
-
-spec fn keeps_to_level(rally: Rally, level: Level) -> Bool {
-  every i in 0..rally.shots.size {
-    if rally.hitter(i) == :computer { level.knows(rally.shots[i].word) }
-  }
-}
-
-spec fn Contest.has_settings_of(self, other: Contest) -> Bool {
-  @level == other.level and @pace == other.pace
-}
-
-spec fn is_just_served(point: Point, server: Side) -> Bool {
-  serves.is_everyday_serve(point.rally, server) and point.flight.age == 0
-}
-
 pub fn Contest.new(level: Level, pace: Pace, seed: Int) -> Contest {
   claim result.level == level and result.pace == pace and result.phase is :choosing_serve(_)
   claim result.finished_rallies.is_empty()
@@ -165,4 +146,25 @@ pub fn Contest.best_rally(self) -> Rally? {
   claim if @score.winner() is not none { result is not none }
 
   highlight.best_of(@finished_rallies)
+}
+
+// The rest of this file is only for the claims.
+
+spec fn board_after(rallies: [Rally]) -> Board {
+  last = rallies.last() else return Board {}
+  board_after(rallies[..rallies.size - 1]).after(last.last_hitter())
+}
+
+spec fn keeps_to_level(rally: Rally, level: Level) -> Bool {
+  every i in 0..rally.shots.size {
+    if rally.hitter(i) == :computer { level.knows(rally.shots[i].word) }
+  }
+}
+
+spec fn Contest.has_settings_of(self, other: Contest) -> Bool {
+  @level == other.level and @pace == other.pace
+}
+
+spec fn is_just_served(point: Point, server: Side) -> Bool {
+  serves.is_everyday_serve(point.rally, server) and point.flight.age == 0
 }

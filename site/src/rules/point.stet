@@ -31,62 +31,10 @@ pub type Point {
   // The computer never loses a point with a word in hand.
   claim if @flight.computer_reply is not none { not @flight.has_arrived() }
 
-spec fn is_flight_of(flight: Flight, rally: Rally, pace: Pace) -> Bool {
-  flight.returns == rulebook.legal_returns(rally.shots)
-    and flight.is_stranding == rulebook.is_stranded(rally.shots)
-    and flight.time_limit == time_allowed(rally, pace)
-}
-
-spec fn is_computers_answer(flight: Flight, rally: Rally, level: Level) -> Bool {
-  computer.are_thoughts_of(flight.thoughts, rally, level)
-    and computer.is_best_choice(flight.computer_reply, rally, flight.thoughts, flight.time_limit)
-}
-
-// These are the README's times, written out apart from the table that the code reads.
-spec fn time_allowed(rally: Rally, pace: Pace) -> Int {
-  if rulebook.legal_returns(rally.shots).size == 0 { return 900 }
-  seconds = 20 - 3 * rulebook.lanes_to_run(rally.shots)
-  if rally.receiver() == :computer { return seconds * 125 }
-  match pace {
-    :relaxed => seconds * 2_000
-    :standard => seconds * 1_000
-    :quick => seconds * 600
-  }
-}
-
-pub spec fn Flight.has_arrived(self) -> Bool { @age >= @windup + @time_limit }
-
-// Whether the person's clock is running.
-pub spec fn Point.is_in_time(self) -> Bool {
-  @rally.receiver() == :human and @flight.age >= @flight.windup and not @flight.has_arrived()
-}
-
-// These compare the clocks of any two points, and not just the table of times.
-pub proof fn longer_run_shortens_the_clock(near: Point, far: Point) {
-  require near.pace == far.pace and near.rally.receiver() == far.rally.receiver()
-  require near.flight.returns.size > 0 and near.rally.run() < far.rally.run()
-  claim far.flight.time_limit < near.flight.time_limit
-}
-
-pub proof fn person_has_time_to_type(point: Point, reply: Word) {
-  require point.rally.receiver() == :human and point.rally.is_legal(reply)
-  claim point.flight.time_limit >= 4_000
-}
-
-// With time for its slowest word, the computer needs no luck. It can't miss a ball that it knows a
-// return of, or pass over a tougher one.
-pub proof fn unhurried_computer_plays_its_best(point: Point, known: Word) {
-  require point.rally.receiver() == :computer
-  require point.flight.time_limit >= computer.slowest_recall(point.level)
-  require point.rally.is_legal(known) and point.level.knows(known)
-  claim point.flight.computer_reply is some(reply)
-    and rulebook.replies_left(point.rally.shots, reply)
-      <= rulebook.replies_left(point.rally.shots, known)
-}
-
 pub data Flight {
   returns: List<Word>,
   is_stranding: Bool,
+  // These are kept so that a claim can say that the reply is the right one.
   thoughts: List<Thought>,
   // The computer decides as soon as the ball is hit, and plays this word when the ball arrives.
   computer_reply: Word?,
@@ -172,16 +120,6 @@ pub fn Point.answer(edit self, reply: Word, edit rng: Rng) {
   @answered_flight = replace(edit @flight, next)
 }
 
-// A legal word that's typed in time is played, and the computer's clock starts afresh. No other
-// word changes anything.
-pub spec fn Point.follows_answer(self, earlier: Point, reply: Word) -> Bool {
-  if earlier.is_in_time() and earlier.rally.is_legal(reply) {
-    @follows_shot(earlier, reply)
-  } else {
-    identical(self, earlier)
-  }
-}
-
 pub fn Point.advance(edit self, time: Size, edit rng: Rng) {
   claim @follows_wait(old self, time)
   claim never panics except [clock_is_full]
@@ -198,6 +136,48 @@ pub fn Point.advance(edit self, time: Size, edit rng: Rng) {
 }
 
 fn clock_is_full() -> never { panic("a ball has been in flight for millions of years") }
+
+// The rest of this file is only for the claims.
+
+spec fn is_flight_of(flight: Flight, rally: Rally, pace: Pace) -> Bool {
+  flight.returns == rulebook.legal_returns(rally.shots)
+    and flight.is_stranding == rulebook.is_stranded(rally.shots)
+    and flight.time_limit == time_allowed(rally, pace)
+}
+
+spec fn is_computers_answer(flight: Flight, rally: Rally, level: Level) -> Bool {
+  computer.are_thoughts_of(flight.thoughts, rally, level)
+    and computer.is_best_choice(flight.computer_reply, rally, flight.thoughts, flight.time_limit)
+}
+
+// These are the README's times, written out apart from the table that the code reads.
+spec fn time_allowed(rally: Rally, pace: Pace) -> Int {
+  if rulebook.legal_returns(rally.shots).size == 0 { return 900 }
+  seconds = 20 - 3 * rulebook.lanes_to_run(rally.shots)
+  if rally.receiver() == :computer { return seconds * 125 }
+  match pace {
+    :relaxed => seconds * 2_000
+    :standard => seconds * 1_000
+    :quick => seconds * 600
+  }
+}
+
+pub spec fn Flight.has_arrived(self) -> Bool { @age >= @windup + @time_limit }
+
+// Whether the person's clock is running.
+pub spec fn Point.is_in_time(self) -> Bool {
+  @rally.receiver() == :human and @flight.age >= @flight.windup and not @flight.has_arrived()
+}
+
+// A legal word that's typed in time is played, and the computer's clock starts afresh. No other
+// word changes anything.
+pub spec fn Point.follows_answer(self, earlier: Point, reply: Word) -> Bool {
+  if earlier.is_in_time() and earlier.rally.is_legal(reply) {
+    @follows_shot(earlier, reply)
+  } else {
+    identical(self, earlier)
+  }
+}
 
 // The clock runs by just the time that passed, until the ball reaches a computer that has a reply.
 pub spec fn Point.follows_wait(self, earlier: Point, time: Size) -> Bool {
@@ -220,4 +200,27 @@ spec fn Point.follows_shot(self, earlier: Point, reply: Word) -> Bool {
     and @flight.age == 0
     and @level == earlier.level
     and @pace == earlier.pace
+}
+
+// This compares the clocks of any two points, and not just the table of times.
+pub proof fn longer_run_shortens_the_clock(near: Point, far: Point) {
+  require near.pace == far.pace and near.rally.receiver() == far.rally.receiver()
+  require near.flight.returns.size > 0 and near.rally.run() < far.rally.run()
+  claim far.flight.time_limit < near.flight.time_limit
+}
+
+pub proof fn person_has_time_to_type(point: Point, reply: Word) {
+  require point.rally.receiver() == :human and point.rally.is_legal(reply)
+  claim point.flight.time_limit >= 4_000
+}
+
+// With time for its slowest word, the computer needs no luck. It can't miss a ball that it knows a
+// return of, or pass over a tougher one.
+pub proof fn unhurried_computer_plays_its_best(point: Point, known: Word) {
+  require point.rally.receiver() == :computer
+  require point.flight.time_limit >= computer.slowest_recall(point.level)
+  require point.rally.is_legal(known) and point.level.knows(known)
+  claim point.flight.computer_reply is some(reply)
+    and rulebook.replies_left(point.rally.shots, reply)
+      <= rulebook.replies_left(point.rally.shots, known)
 }
