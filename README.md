@@ -45,26 +45,65 @@ checked against a dictionary, and some real words are missing. They're in site/s
 
 ## What's proved
 
+The proofs cover site/src/rules/, and stop where the page calls it.
+
+**Rallies,** including one from a link or from the browser's storage
+
 - No rally holds a word twice, or a word that isn't built in. Each ordinary return changes just the
-  letter of its lane, and each tweener is an anagram. That goes for a rally from a link too.
-- A rally accepts a return exactly when the rules allow it, including the rule for who is stranded.
-  A refused word changes neither the rally nor the clock.
-- Every serve has at least three legal returns in the word list. The build fails if that list has a
-  word twice. Finding words to serve is only tested.
-- The computer's returns are legal, and are words that its level knows. The serves that are drawn are
-  Rookie words. Looking up a word's level is only tested.
-- Of the words that it's given to weigh, the computer picks one with the fewest replies. Counting the
-  replies, and which words come to mind, are only tested.
-- In the table of times, a longer run always leaves less, and a person never gets under four seconds.
-  Starting the clock from that table is only tested.
-- No rally of a match ranks above the one that's picked as best. The ranking itself is only tested.
+  letter of its lane. Each tweener is an anagram by a stranded player, and flies down the changed lane
+  that's farthest from the opponent, or the left one in a tie.
+- A rally accepts a return exactly when the rules allow it. The reason given for a refusal is only
+  tested.
+- A word can be served exactly when it's built in and has three or more legal returns, and it goes down
+  the middle. The build fails if the word list has a word twice.
+- Every rally reads back from its link's text as it was written, and no text makes the reader panic.
+
+**The clock**
+
+- Every ball gets just the time that's given above for its receiver's run and the match's pace. So a
+  longer run always leaves less, and a person never gets under four seconds. The exception is a ball
+  with no legal return, which flies past in 0.9 seconds.
+- A legal word that's entered while the person's clock runs is played. A word that's refused, late or
+  out of turn changes neither the rally nor the clock.
+- The clock runs by just the time that it's given, and the point ends when a ball arrives unanswered.
+
+**The computer**
+
+- Every word that it plays in a match is legal, and is one that the match's level knows. Looking up a
+  word's level is only tested, though on every word.
+- Each legal word that it knows gets a time to come to mind. It misses only if none comes before the
+  ball does. Of those that do, it plays one that leaves the fewest legal replies. How those random
+  times are spread is only tested.
+
+**A match**
+
+- Each point is played at the match's level and pace, and begins with one serve by the side whose turn
+  it is. The person is offered three different serves, and can play any of those and no other. Each
+  serve is a Rookie word with at least three Rookie returns. That the word list has enough of them is
+  only tested.
+- Each point goes once to its last hitter. A game takes four points and a lead of two, the serve
+  changes with each game, and two games win. After that no point starts, and the score stands.
+- 15, 30, 40, AD, deuce, and game, break and match point are each named just when they apply.
+- A match that's won has a best rally, which is the longest, with a tweener counted as three and a tie
+  going to the earlier one. Its figures are the points, lanes run and tweeners of its rallies.
+
+**The hint** is there exactly in the second half of the person's time. It's the first legal return in
+the word list, with its new letter hidden, or an anagram's last three.
+
+A word, a hint or a wait can't make a point panic, short of a wait of millions of years. The other
+claims are about calls that return.
 
 ## What's only tested
 
-Scoring, the match's figures, the calls, the hints, the paths of the ball and players, and the page
-itself. Its tests play whole matches, pause, share links, use a phone's keys, and read the lit lane
-and the colored letters back from the canvas. The rest of the drawing was checked by eye. The code for
-the sounds runs in the tests, but nobody has listened to them.
+- **That a match comes to an end without a panic,** on generated matches whose calls come in any order.
+- **The umpire's words, and the paths of the ball and players,** live and in a replay.
+- **The page,** which has to pass the rules the right keys, time, level and pace, and show what they
+  answer. Its tests play whole matches, pause, stall, share links, keep a best rally, change the
+  settings from a second tab and use a phone's keys. They read back the scoreboard, the clock and the
+  hint, and from the canvas the lit lane and the colored letters.
+
+The rest of the drawing was checked by eye. The code for the sounds runs in the tests, but nobody has
+listened to them.
 
 ## The code
 
@@ -77,6 +116,9 @@ Everything is under site/src.
 | paint/ | Drawing a scene on the canvas |
 | state/ | The match, the replay, the screen and what's saved |
 | views/ | The markup and styles around the court, and the sounds |
+
+rules/rulebook.stet states a rally's rules a second time, for the claims to judge the code by. Keep the
+two apart, or one slip could change both.
 
 The page uses Stet's look, icons, dialogs, toasts and tooltips, and its data table for the word book.
 It leaves out widgets/shortcuts, since the keys spell words and aren't commands. The scoreboard and
