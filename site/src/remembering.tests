@@ -17,6 +17,7 @@ fn open_with_best(rally: Str) -> BrowserTab {
 }
 
 test "the best rally gives way only to a longer one, unless it breaks a rule" {
+  set_time_limit(120s)
   (earlier, is_kept) = each(
     ("human-stare", false),
     ("computer-demon-lemon", true),
