@@ -36,3 +36,35 @@ test "a key counts even if the other thumb is still on the last one" {
   for key in ["n", "a", "l"] { tab.tap(key) }
   expect text_of(tab, "#detail") == "ZONAL isn't one of your three serves."
 }
+
+type Press = tap | held_thumb | sliding_thumb | mouse | space_bar
+
+// A thumb that's held stays down until the next key has been pressed.
+fn press_keys(tab: BrowserTab, keys: [Str], press: Press) {
+  for index, key in keys {
+    match press {
+      :tap => tab.tap(key)
+      :held_thumb => {
+        tab.finger_down(key, 10.0, 10.0, finger: 1 + index % 2)
+        if index > 0 { tab.finger_up(finger: 2 - index % 2) }
+        if index == keys.size - 1 { tab.finger_up(finger: 1 + index % 2) }
+      }
+      :sliding_thumb => {
+        tab.finger_down(key, 10.0, 5.0)
+        tab.finger_move(key, 20.0, 30.0)
+        tab.finger_up()
+      }
+      :mouse => tab.click(key)
+      :space_bar => tab.press_in(key, "space")
+    }
+  }
+}
+
+test "each press of a key counts once, and in order, however it's made" {
+  set_time_limit(120s)
+  press = each(Press.all)
+  tab = start_match_on_phone(360, 640)
+  tab.right_click("k")
+  press_keys(tab, ["q", "Erase", "j", "a", "p", "Erase", "z", "z", "y"], press)
+  expect text_of(tab, "#detail") == "JAZZY isn't one of your three serves."
+}
