@@ -9,14 +9,26 @@ pub view Keyboard() {
     for index, row in rows key index {
       <div>
         for letter in row.bytes {
-          <button on.click={session.type_letter("{Char(letter)}")}>"{Char(letter)}"</button>
+          <Key on.press={session.type_letter("{Char(letter)}")}>"{Char(letter)}"</Key>
         }
         if index == rows.size - 1 {
-          <button class="erase" aria-label="Erase" on.click={session.erase_letter()}>
+          <Key class="erase" aria-label="Erase" on.press={session.erase_letter()}>
             <Icon name={icons.delete}/>
-          </button>
+          </Key>
         }
       </div>
     }
   </div>
+}
+
+// A key counts as it goes down, since a touch that slides, or overlaps another, makes no click. A
+// click counts only if no pointer made it, as when it comes from the space bar.
+view Key(on.press, children: view(), ...button) {
+  <button
+    on.pointerdown={if event.button == 0 { on.press() }}
+    on.click={if event.click_count == 0 { on.press() }}
+    ...
+  >
+    children()
+  </button>
 }
