@@ -100,6 +100,14 @@ test "the hint on the page is the commonest return, less its new letter" {
   expect text_of(tab, "#detail").lower_ascii() == "coach: try {reply[..lane]}?{reply[lane + 1..]}"
 }
 
+test "the coach still speaks after a refused word" {
+  tab = start_match()
+  serve_until_returned(tab)
+  type_word(tab, "qqqqq")
+  wait(11s)
+  expect text_of(tab, "#detail").contains("Coach: try ")
+}
+
 test "a key that's held down types one letter" {
   tab = start_match()
   tab.key_down("z")
