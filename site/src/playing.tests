@@ -108,6 +108,27 @@ test "the coach still speaks after a refused word" {
   expect text_of(tab, "#detail").contains("Coach: try ")
 }
 
+test "nothing that's typed changes what the coach says, and the coach hides no refusal" {
+  set_time_limit(120s)
+  early = each("", "zebra", "zebraqq")
+  tab = start_match()
+  serve_until_returned(tab)
+  played = rally_words(tab)
+  reply = ordinary_returns(played)[0]
+  lane = changed_lanes(played[1], reply)[0]
+  hint = "coach: try {reply[..lane]}?{reply[lane + 1..]}"
+
+  type_word(tab, early)
+  expect not text_of(tab, "#detail").contains("Coach")
+  wait(11s)
+  for key in ["backspace", "backspace", "q", "q", "q", "q", "q"] {
+    tab.press(key)
+    expect text_of(tab, "#detail").lower_ascii().ends_with(hint)
+  }
+
+  expect text_of(tab, "#detail").lower_ascii() == "qqqqq isn't in the word book. {hint}"
+}
+
 test "a key that's held down types one letter" {
   tab = start_match()
   tab.key_down("z")
