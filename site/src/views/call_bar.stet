@@ -11,12 +11,13 @@ const time_before_next_point = 700
 pub view CallBar(current: Contest) {
   live call = commentary.describe(current)
   live hint = (picture.entry?.turn?.hint).map(pattern => "Coach: try {pattern.upper_ascii()}")
+  live remarks = [session.fault?.message, @hint].filter_map(remark => remark)
 
   <section class="call-bar" aria-label="Umpire">
     <div role="status">
       <h2 id="headline">{@call.headline}</h2>
       <p id="detail" class.fault={session.fault is not none}>
-        {session.fault?.message else @hint else @call.detail}
+        {if @remarks.is_empty() { @call.detail } else { @remarks.join(" ") }}
       </p>
     </div>
     <div class="choices">
