@@ -1,5 +1,5 @@
 import test_tabs { BrowserTab, css, open_blank_tab }
-import ./helpers { text_of }
+import ./helpers { text_of, type_word }
 
 with test_tabs
 
@@ -67,4 +67,16 @@ test "each press of a key counts once, and in order, however it's made" {
   tab.right_click("k")
   press_keys(tab, ["q", "Erase", "j", "a", "p", "Erase", "z", "z", "y"], press)
   expect text_of(tab, "#detail") == "JAZZY isn't one of your three serves."
+}
+
+fn call_fits(tab: BrowserTab) -> Bool {
+  bar = tab.bounding_box(css(".call-bar"))
+  call = tab.bounding_box(css(".call-bar [role=status]"))
+  bar.y <= call.y and call.y + call.height <= bar.y + bar.height
+}
+
+test "the reason for a refused serve can be read on a small phone" {
+  tab = start_match_on_phone(320, 568)
+  type_word(tab, "mummy")
+  expect call_fits(tab)
 }
