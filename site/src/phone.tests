@@ -1,5 +1,5 @@
-import test_tabs { BrowserTab, css, open_blank_tab }
-import ./helpers { text_of, type_word }
+import test_tabs { BrowserTab, css, open_blank_tab, wait }
+import ./helpers { let_time_run_out, rally_words, serve_until_returned, text_of, type_word }
 
 with test_tabs
 
@@ -79,4 +79,30 @@ test "the reason for a refused serve can be read on a small phone" {
   tab = start_match_on_phone(320, 568)
   type_word(tab, "mummy")
   expect call_fits(tab)
+}
+
+test "the umpire's words, the keys and the court all fit, at each stage of a point" {
+  set_time_limit(120s)
+  (width, height) = each((320, 568), (568, 320), (810, 1080))
+  tab = start_match_on_phone(width, height)
+  expect everything_fits(tab, height)
+  type_word(tab, "mummy")
+  expect everything_fits(tab, height)
+  serve_until_returned(tab)
+  expect everything_fits(tab, height)
+
+  // This gets the longest refusal, and then the hint beside it.
+  type_word(tab, rally_words(tab)[0])
+  wait(11s)
+  expect everything_fits(tab, height)
+  let_time_run_out(tab)
+  expect everything_fits(tab, height)
+}
+
+fn everything_fits(tab: BrowserTab, height: Int) -> Bool {
+  parts = tab.bounding_boxes(css(".call-bar, .keyboard"))
+  call_fits(tab)
+    and parts.all(part => part.y + part.height <= F64(height))
+    and not tab.overflows_horizontally(css("html, .call-bar"))
+    and tab.bounding_box(css("#action")).height >= F64(height) / 3.0
 }
