@@ -4,7 +4,7 @@
   align-items: center;
   justify-content: space-between;
   gap: 0.4rem 1.5rem;
-  height: 6rem;
+  min-height: 6rem;
   padding: 0 1.75rem;
   background: var(--panel);
 }
@@ -20,11 +20,16 @@ button { min-height: 2.9rem; padding-inline: 1.1rem; font-size: 1.05rem }
 .serve:hover { background: var(--ball) }
 
 @media (max-width: 66rem), (max-height: 32rem) {
-  .call-bar { gap: 0.6rem; height: 4.8rem; padding: 0 0.7rem }
+  .call-bar { gap: 0.6rem; min-height: 4.8rem; padding: 0 0.7rem }
   h2 { font-size: 1.1rem }
   p, button { font-size: 0.85rem; line-height: 1.25 }
   [role="timer"] { font-size: 1.6rem }
   .choices { gap: 0.3rem }
   button { padding-inline: 0.55rem }
   .serve { letter-spacing: 0.04em }
+}
+
+/* On the smallest phones, the three serves go below the call. */
+@media (max-width: 22rem), (max-width: 40rem) and (orientation: landscape) {
+  .call-bar:has(.serve) { flex-direction: column; align-items: start; gap: 0.2rem; padding-block: 0.3rem }
 }
