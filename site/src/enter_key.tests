@@ -1,4 +1,4 @@
-import test_tabs { css }
+import test_tabs { BrowserTab, css, role, wait }
 import ./helpers { let_time_run_out, serve_until_returned, start_match, text_of, type_word }
 
 with test_tabs
@@ -18,4 +18,37 @@ test "Enter after a refused serve doesn't turn the sound back on" {
   type_word(tab, "zebra")
   tab.press("enter")
   expect tab.attribute("Mute", "aria-pressed") == "true"
+}
+
+test "whatever was clicked last, Enter after a word does nothing until the next point is offered" {
+  set_time_limit(120s)
+  clicked = each(Text("Mute"), Text("Pause"), css("#action"))
+  tab = start_match()
+  expect enter_does_nothing(tab, clicked)
+  serve_until_returned(tab)
+  expect enter_does_nothing(tab, clicked)
+  while tab.count(role(:timer)) > 0 { wait(400ms) }
+  expect enter_does_nothing(tab, clicked)
+  wait(1s)
+  expect not enter_does_nothing(tab, clicked)
+  expect text_of(tab, "#headline") == "Your serve"
+}
+
+fn enter_does_nothing(tab: BrowserTab, clicked: Str) -> Bool {
+  tab.click(clicked)
+  if clicked == "Pause" { tab.press("escape") }
+  type_word(tab, "zebra")
+  before = tab.screen()
+  tab.press("enter")
+  tab.screen() == before
+}
+
+test "Enter presses a button that the keyboard has gone to since the last letter" {
+  tab = start_match()
+  type_word(tab, "qq")
+  served = tab.texts(css(".serve"))[1]
+  tab.press_in(served, "enter")
+  expect text_of(tab, "#headline") == "You hit {served}"
+  tab.press_in("Pause", "enter")
+  expect tab.is_visible("Play is suspended")
 }
