@@ -28,6 +28,7 @@ button.primary { background: var(--ball); color: var(--ink); font-weight: 800 }
     "panel call" auto
     "panel keys" auto / min(24rem, 50%) minmax(0, 1fr);
   height: 100dvh;
+  outline: none;
   background: var(--night);
 }
 

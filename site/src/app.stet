@@ -29,9 +29,12 @@ fn press_key(event: KeyEvent) {
   match key {
     "escape" => session.pause()
     "backspace" => session.erase_letter()
-    // People press Enter after a word out of habit, and that mustn't press a focused button.
-    "enter" if session.is_rallying => {}
-    _ if key.size == 1 and key[0] is 'a'..='z' => if not event.repeat { session.type_letter(key) }
+    "enter" if event.target_is_self => if not event.repeat { navigation.leave_point() }
+    _ if key.size == 1 and key[0] is 'a'..='z' => {
+      // People press Enter after a word out of habit, so no button may be left with the focus.
+      Window.focus("arena")
+      if not event.repeat { session.type_letter(key) }
+    }
     else => return
   }
 
@@ -40,6 +43,8 @@ fn press_key(event: KeyEvent) {
 
 view Page() {
   <main
+    id="arena"
+    tabindex="-1"
     class="arena dark"
     class.in-play={navigation.screen == :court}
     on.keydown={press_key(event)}

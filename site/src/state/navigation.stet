@@ -29,7 +29,12 @@ pub fn start_rematch() {
   @screen = :court
 }
 
-pub fn show_results() {
+pub fn leave_point() {
+  if not session.may_leave_point { return }
+  if session.is_match_over { show_results() } else { session.start_next_point() }
+}
+
+fn show_results() {
   best = session.current?.best_rally() else return
   projector.show(best)
   @screen = :results

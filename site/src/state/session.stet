@@ -6,6 +6,9 @@ import ../rules/timing { Pace }
 import ../rules/word { Word }
 import ./profile
 
+// Someone who is still typing as the point ends shouldn't skip its result by accident.
+const time_before_next_point = 700
+
 // A word that was refused, and how long ago.
 pub data Fault { attempt: Word, message: Text, age: Int = 0 }
 
@@ -14,8 +17,13 @@ pub var is_paused = false
 pub var typed = ""
 pub var fault: Fault? = none
 
-pub live is_rallying = @current?.phase is some(:playing(_))
+live is_rallying = @current?.phase is some(:playing(_))
 pub live accepts_letters = @current?.awaits_human() else false
+
+pub live may_leave_point =
+  @current?.phase is some(:point_over(point)) and point.flight.overtime() >= time_before_next_point
+
+pub live is_match_over = @current?.score.winner() is not none
 
 pub fn start(level: Level, pace: Pace) {
   @current = Contest(level, pace, Random.below(1 << 48))

@@ -5,9 +5,6 @@ import ../state/navigation
 import ../state/picture
 import ../state/session
 
-// Someone who is still typing as the point ends shouldn't skip its result by accident.
-const time_before_next_point = 700
-
 pub view CallBar(current: Contest) {
   live call = commentary.describe(current)
   live hint = (picture.entry?.turn?.hint).map(pattern => "Coach: try {pattern.upper_ascii()}")
@@ -34,22 +31,14 @@ pub view CallBar(current: Contest) {
             <p role="timer" class.fault={seconds <= 3}>"{seconds} s"</p>
           }
         }
-        :point_over(point) => {
-          if point.flight.overtime() >= time_before_next_point {
-            <ContinueButton is_match_over={current.score.winner() is not none}/>
+        :point_over(_) => {
+          if session.may_leave_point {
+            <button class="primary" autofocus on.click={navigation.leave_point()}>
+              if session.is_match_over { "See the best rally" } else { "Next point" }
+            </button>
           }
         }
       }
     </div>
   </section>
-}
-
-view ContinueButton(is_match_over: Bool) {
-  if is_match_over {
-    <button class="primary" autofocus on.click={navigation.show_results()}>
-      "See the best rally"
-    </button>
-  } else {
-    <button class="primary" autofocus on.click={session.start_next_point()}>"Next point"</button>
-  }
 }
