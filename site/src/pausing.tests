@@ -20,6 +20,15 @@ test "a pause stops the clock and the keys, and keeps a half-typed word" {
   expect text_of(tab, "#headline") == "You hit {reply.upper_ascii()}"
 }
 
+test "Escape pauses even if it's held long enough to repeat" {
+  tab = start_match()
+  serve(tab)
+  tab.key_down("escape")
+  tab.key_repeat("escape")
+  tab.key_up("escape")
+  expect tab.is_visible("Play is suspended")
+}
+
 test "leaving the tab pauses a rally" {
   tab = start_match()
   serve(tab)
