@@ -1,4 +1,4 @@
-import test_tabs { wait }
+import test_tabs { BrowserTab, wait }
 import ./helpers {
   ordinary_returns, rally_words, serve, serve_until_returned, start_match, text_of, type_word,
 }
@@ -23,10 +23,28 @@ test "a pause stops the clock and the keys, and keeps a half-typed word" {
 test "Escape pauses even if it's held long enough to repeat" {
   tab = start_match()
   serve(tab)
-  tab.key_down("escape")
-  tab.key_repeat("escape")
-  tab.key_up("escape")
+  hold(tab, "escape", 1)
   expect tab.is_visible("Play is suspended")
+}
+
+test "a key pauses or resumes just once, however long it's held" {
+  set_time_limit(120s)
+  key = each("enter", "space", "escape")
+  tab = start_match()
+  serve(tab)
+  tab.focus("Pause")
+  for repeats in 0..4 {
+    hold(tab, key, repeats)
+    expect tab.is_visible("Play is suspended")
+    hold(tab, key, repeats)
+    expect not tab.is_visible("Play is suspended")
+  }
+}
+
+fn hold(tab: BrowserTab, key: Str, repeats: Int) {
+  tab.key_down(key)
+  for _ in 0..repeats { tab.key_repeat(key) }
+  tab.key_up(key)
 }
 
 test "leaving the tab pauses a rally" {
