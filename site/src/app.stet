@@ -27,7 +27,7 @@ fn press_key(event: KeyEvent) {
   if event.ctrl or event.meta or event.alt or navigation.screen != :court { return }
   key = event.key.lower_ascii()
   match key {
-    "escape" => session.pause()
+    "escape" => if not event.repeat { session.pause() }
     "backspace" => session.erase_letter()
     "enter" if event.target_is_self => if not event.repeat { navigation.leave_point() }
     _ if key.size == 1 and key[0] is 'a'..='z' => {

@@ -50,8 +50,9 @@ pub view MatchScreen(current: Contest) {
   if session.is_paused { <PauseDialog/> }
 }
 
+// The Escape that opened this mustn't close it too, by repeating.
 view PauseDialog() {
-  <dialog.Dialog aria-label="Paused" on.close={session.resume()}>
+  <dialog.Dialog aria-label="Paused" on.close={session.resume()} on.keydown.escape={if event.repeat { event.prevent_default() }}>
     <h2>"Play is suspended"</h2>
     <p>"The clock is stopped until you come back."</p>
     <footer>
