@@ -1,4 +1,4 @@
-import test_tabs { BrowserTab, wait }
+import test_tabs { BrowserTab, css, wait }
 import ./helpers {
   ordinary_returns, rally_words, serve, serve_until_returned, start_match, text_of, type_word,
 }
@@ -45,6 +45,16 @@ fn hold(tab: BrowserTab, key: Str, repeats: Int) {
   tab.key_down(key)
   for _ in 0..repeats { tab.key_repeat(key) }
   tab.key_up(key)
+}
+
+test "Escape pauses wherever the pointer is resting" {
+  set_time_limit(120s)
+  tab = start_match()
+  serve(tab)
+  tab.hover(each(Text("Pause"), Text("Mute"), css("#action")))
+  wait(1s)
+  tab.press("escape")
+  expect tab.is_visible("Play is suspended")
 }
 
 test "leaving the tab pauses a rally" {
