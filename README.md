@@ -120,6 +120,7 @@ Everything is under site/src.
 rules/rulebook.stet states a rally's rules a second time, for the claims to judge the code by. Keep the
 two apart, or one slip could change both.
 
-The page uses Stet's look, icons, dialogs, toasts and tooltips, and its data table for the word book.
-It leaves out widgets/shortcuts, since the keys spell words and aren't commands. The scoreboard and
-the rally's words aren't data tables, since they have a fixed order and nothing to search.
+The page uses Stet's look, icons, dialogs and toasts, and its data table for the word book. It leaves
+out widgets/shortcuts, since the keys spell words and aren't commands, and widgets/tooltips, since a
+tooltip takes the Escape that should stop the clock. The scoreboard and the rally's words aren't data
+tables, since they have a fixed order and nothing to search.

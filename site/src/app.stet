@@ -1,5 +1,4 @@
 import widgets/toasts
-import widgets/tooltips
 import ./state/navigation
 import ./state/projector
 import ./state/session
@@ -58,6 +57,5 @@ view Page() {
       :shared_rally => <ReplayScreen title="A friend's rally" person="Friend"/>
     }
     <toasts.ToastList/>
-    <tooltips.Tooltips/>
   </main>
 }

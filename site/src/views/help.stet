@@ -26,7 +26,7 @@ pub view HowToPlay(on.close) {
     <p>
       "Scoring is as in tennis, and {games_to_win} games win. Every serve has at least "
       "{fewest_serve_returns} returns. The best rally is the longest, with a tweener counted as three "
-      "shots, and it's replayed at the end."
+      "shots, and it's replayed at the end. Escape pauses."
     </p>
     <footer><button class="primary" on.click={on.close()}>"Got it"</button></footer>
   </dialog.Dialog>

@@ -19,7 +19,7 @@ pub view MatchScreen(current: Contest) {
         class="ghost icon"
         aria-label="Mute"
         aria-pressed={profile.is_muted}
-        data-tip="Mute"
+        title="Mute"
         on.click={profile.toggle_sound()}
       >
         <Icon name={if profile.is_muted { icons.volume_x } else { icons.volume_2 }}/>
@@ -27,8 +27,7 @@ pub view MatchScreen(current: Contest) {
       <button
         class="ghost icon"
         aria-label="Pause"
-        data-tip="Pause"
-        data-tip-keys="Esc"
+        title="Pause (Esc)"
         on.click={session.pause()}
       >
         <Icon name={icons.pause}/>
