@@ -43,6 +43,12 @@ test "the chosen opponent and pace are remembered, and are the ones played" {
   expect text_of(tab, "[role=timer]") == "{40 - 6 * run} s"
 }
 
+test "the lobby doesn't round up the time that Quick gives" {
+  tab = open_page()
+  tab.click("Quick")
+  expect text_of(tab, ".paces small") == "12 seconds if you needn't move, 4.8 to cross the court."
+}
+
 test "each opponent shows its level and the size of its vocabulary" {
   expect open_page().texts(css(".opponents small"))
     == ["Rookie · 1,216 words", "Club · 2,248 words", "Pro · 3,563 words", "Legend · 4,930 words"]
