@@ -82,4 +82,4 @@ view Paces() {
   </div>
 }
 
-fn seconds_for(run: Int) -> Int { human_time(run, profile.pace).ceil_div(1000) }
+fn seconds_for(run: Int) -> F64 { F64(human_time(run, profile.pace)) / 1000.0 }
