@@ -24,12 +24,7 @@ pub view MatchScreen(current: Contest) {
       >
         <Icon name={if profile.is_muted { icons.volume_x } else { icons.volume_2 }}/>
       </button>
-      <button
-        class="ghost icon"
-        aria-label="Pause"
-        title="Pause (Esc)"
-        on.click={session.pause()}
-      >
+      <button class="ghost icon" aria-label="Pause" title="Pause (Esc)" on.click={session.pause()}>
         <Icon name={icons.pause}/>
       </button>
     </header>
@@ -51,7 +46,11 @@ pub view MatchScreen(current: Contest) {
 
 // The Escape that opened this mustn't close it too, by repeating.
 view PauseDialog() {
-  <dialog.Dialog aria-label="Paused" on.close={session.resume()} on.keydown.escape={if event.repeat { event.prevent_default() }}>
+  <dialog.Dialog
+    aria-label="Paused"
+    on.close={session.resume()}
+    on.keydown.escape={if event.repeat { event.prevent_default() }}
+  >
     <h2>"Play is suspended"</h2>
     <p>"The clock is stopped until you come back."</p>
     <footer>
