@@ -6,7 +6,10 @@ import ./views/lobby { Lobby }
 import ./views/match_screen { MatchScreen }
 import ./views/replay { ReplayScreen }
 import ./views/results { Results }
+import ./views/speakers { BrowserSpeakers, Speakers }
 import ./views/stage { Stage }
+
+with Speakers = BrowserSpeakers {}
 
 // A stall in the browser shouldn't cost anyone their point, so a long gap counts as this much.
 const longest_frame = 250

@@ -1,0 +1,23 @@
+import test_tabs { wait }
+import ./helpers { let_time_run_out, serve_until_returned, start_match, type_word }
+import ./views/speakers { Speakers }
+
+with test_tabs, Speakers = FakeSpeakers {}
+
+data FakeSpeakers {}
+
+FakeSpeakers is Speakers {
+  fn play_tone(self, _first: F64, _last: F64, _length: F64, _volume: F64, _delay: F64) {}
+  fn applaud(self, _volume: F64) {}
+}
+
+test "each shot and refusal makes a tone, and each point applause, unless the game is muted" {
+  is_muted = each(false, true)
+  tab = start_match()
+  if is_muted { tab.click("Mute") }
+  serve_until_returned(tab)
+  type_word(tab, "qqqqq")
+  let_time_run_out(tab)
+  heard = (Speakers.play_tone.calls.size, Speakers.applaud.calls.size)
+  expect heard == if is_muted { (0, 0) } else { (3, 1) }
+}
