@@ -21,3 +21,9 @@ test "each shot and refusal makes a tone, and each point applause, unless the ga
   heard = (Speakers.play_tone.calls.size, Speakers.applaud.calls.size)
   expect heard == if is_muted { (0, 0) } else { (3, 1) }
 }
+
+test "a word that's refused twice buzzes twice" {
+  tab = start_match()
+  type_word(tab, "zebrazebra")
+  expect Speakers.play_tone.calls.size == 2
+}
