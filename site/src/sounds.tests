@@ -27,3 +27,20 @@ test "a word that's refused twice buzzes twice" {
   type_word(tab, "zebrazebra")
   expect Speakers.play_tone.calls.size == 2
 }
+
+test "each refusal buzzes once, at its fifth letter, and no other key does" {
+  set_time_limit(120s)
+  tab = start_match()
+  if each(false, true) { serve_until_returned(tab) }
+  for attempt in ["zebra", "qqqqq", "qqqqq", "zebra", "zebra"] {
+    before = Speakers.play_tone.calls.size
+    type_word(tab, attempt[..4])
+    expect Speakers.play_tone.calls.size == before
+    type_word(tab, attempt[4..])
+    expect Speakers.play_tone.calls.size == before + 1
+  }
+
+  heard = Speakers.play_tone.calls.size
+  for button in ["Pause", "Quit the match", "Play Pip"] { tab.click(button) }
+  expect Speakers.play_tone.calls.size == heard
+}
