@@ -9,8 +9,8 @@ import ./profile
 // Someone who is still typing as the point ends shouldn't skip its result by accident.
 const time_before_next_point = 700
 
-// A word that was refused, and how long ago.
-pub data Fault { attempt: Word, message: Text, age: Int = 0 }
+// A word that was refused, and how long ago. A turn's faults are numbered from 1.
+pub data Fault { number: Int, attempt: Word, message: Text, age: Int = 0 }
 
 pub var current: Contest? = none
 pub var is_paused = false
@@ -77,8 +77,9 @@ pub fn type_letter(letter: Str) {
 pub fn erase_letter() { @typed.truncate(max(@typed.size - 1, 0)) }
 
 pub fn play(attempt: Word) {
+  number = (@fault?.number else 0) + 1
   clear_entry()
-  if try_playing(attempt) is some(message) { @fault = Fault { attempt, message } }
+  if try_playing(attempt) is some(message) { @fault = Fault { number, attempt, message } }
 }
 
 // Gives the reason, if the word is refused.

@@ -8,7 +8,7 @@ import ./speakers { Speakers }
 pub view Sounds() {
   live shots_struck = picture.scene.shots_struck
   live is_point_over = picture.scene.since_miss > 0.0
-  live refused_word = session.fault?.attempt
+  live fault_number = session.fault?.number
 
   task sound_shots {
     restart on @shots_struck
@@ -26,9 +26,9 @@ pub view Sounds() {
   }
 
   task sound_refusals {
-    restart on @refused_word
+    restart on @fault_number
 
-    if @refused_word is not none { play_tone(170.0, 120.0, 0.25, 0.35) }
+    if @fault_number is not none { play_tone(170.0, 120.0, 0.25, 0.35) }
   }
 
   task sound_applause {
