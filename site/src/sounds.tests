@@ -9,6 +9,7 @@ data FakeSpeakers {}
 FakeSpeakers is Speakers {
   fn play_tone(self, _first: F64, _last: F64, _length: F64, _volume: F64, _delay: F64) {}
   fn applaud(self, _volume: F64) {}
+  fn silence(self) {}
 }
 
 test "each shot and refusal makes a tone, and each point applause, unless the game is muted" {
@@ -43,4 +44,17 @@ test "each refusal buzzes once, at its fifth letter, and no other key does" {
   heard = Speakers.play_tone.calls.size
   for button in ["Pause", "Quit the match", "Play Pip"] { tab.click(button) }
   expect Speakers.play_tone.calls.size == heard
+}
+
+test "Mute cuts off applause that has begun, whichever tab it's pressed in" {
+  set_time_limit(120s)
+  tab = start_match()
+  serve_until_returned(tab)
+  let_time_run_out(tab)
+  expect Speakers.applaud.calls.size == 1 and Speakers.silence.calls.size == 0
+  tabs_open = each(1, 2)
+  muting_tab = if tabs_open == 1 { tab } else { start_match() }
+  muting_tab.click("Mute")
+  wait(200ms)
+  expect Speakers.silence.calls.size == tabs_open
 }

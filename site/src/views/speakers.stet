@@ -6,10 +6,16 @@ import random
 pub port Speakers {
   play_tone(first_pitch: F64, last_pitch: F64, length: F64, volume: F64, delay: F64)
   applaud(volume: F64)
+
+  // Cuts off the sounds that have already begun.
+  silence()
 }
 
 // A browser allows sound only after a click or a key press, so this waits for the first sound.
 var audio: AudioContext? = none
+
+// Every sound goes through this, so that they can all be unplugged at once.
+var mixer: GainNode? = none
 
 pub data BrowserSpeakers {}
 
@@ -36,11 +42,23 @@ pub BrowserSpeakers is Speakers {
     hiss.start(start)
     hiss.stop(start + 4.0)
   }
+
+  fn silence(self) {
+    if speakers.mixer.take() is some(unplugged) { unplugged.disconnect() }
+  }
 }
 
 fn open_audio() -> AudioContext? {
   if @audio is none and window.supports("AudioContext") { @audio = AudioContext() }
   @audio
+}
+
+fn open_mixer(context: AudioContext) -> GainNode {
+  if @mixer is some(mixer) { return mixer }
+  opened = GainNode(context)
+  opened.connect(context.destination)
+  @mixer = opened
+  opened
 }
 
 fn crackle() -> AudioBuffer {
@@ -60,6 +78,6 @@ fn fading_output(context: AudioContext, start: F64, length: F64, volume: F64) ->
   output.gain.set_value_at_time(0, start)
   output.gain.linear_ramp_to_value_at_time(volume, start + length * 0.05)
   output.gain.exponential_ramp_to_value_at_time(0.001, start + length)
-  output.connect(context.destination)
+  output.connect(open_mixer(context))
   output
 }
