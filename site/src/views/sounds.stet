@@ -38,6 +38,12 @@ pub view Sounds() {
   }
 }
 
+task keep_silent {
+  run while profile.is_muted
+
+  Speakers.silence()
+}
+
 fn play_tone(first_pitch: F64, last_pitch: F64, length: F64, volume: F64, delay: F64 = 0.0) {
   if not profile.is_muted {
     Speakers.play_tone(first_pitch, last_pitch, length, volume, delay)
