@@ -17,7 +17,7 @@
 
 body { margin: 0; background: var(--night) }
 
-:where(button:not(.ghost, th *)) { background: var(--edge) }
+:where(.arena button:not(.ghost, th *)) { background: var(--edge) }
 :where(button:hover) { filter: brightness(1.12) }
 button.primary { background: var(--ball); color: var(--ink); font-weight: 800 }
 
