@@ -70,6 +70,8 @@ pub fn Contest.serve(edit self, chosen: Word) -> Bool {
 
 pub fn Contest.answer(edit self, reply: Word) {
   claim @has_settings_of(old self) and @finished_rallies == old @finished_rallies
+  claim fails
+    == (old @phase is :playing(asked) and asked.awaits_human() and not asked.rally.is_legal(reply))
   claim if old @phase is :playing(earlier) {
     @phase is :playing(later) and later.follows_answer(earlier, reply)
   } else {

@@ -49,7 +49,12 @@ pub fn Flight.elapsed(self) -> Int { max(@age - @windup, 0) }
 
 pub fn Flight.time_left(self) -> Int { max(@time_limit - @elapsed(), 0) }
 
-pub fn Flight.seconds_left(self) -> Int { @time_left().ceil_div(1000) }
+pub fn Flight.seconds_left(self) -> Int {
+  spec left = @time_limit - max(@age - @windup, 0)
+  claim if left > 0 { 1000 * (result - 1) < left <= 1000 * result } else { result == 0 }
+
+  @time_left().ceil_div(1000)
+}
 
 pub fn Flight.overtime(self) -> Int { max(@elapsed() - @time_limit, 0) }
 
@@ -127,6 +132,9 @@ pub fn Point.advance(edit self, time: Size, edit rng: Rng) {
   // Time alone never plays a shot for the person, or a word that the computer doesn't know.
   claim identical(@rally, old @rally)
     or ((old @rally).receiver() == :computer and @level.knows(@rally.ball().word))
+
+  // The person can answer from the moment that the computer returns the ball.
+  claim if @rally.shots.size > (old @rally).shots.size { @is_in_time() }
 
   @flight.age = @flight.age.checked_add(time) else clock_is_full()
   if @flight.time_left() > 0 { return }

@@ -161,6 +161,18 @@ pub fn Rally.play(edit self, reply: Word) {
       and @ball().word == reply
   }
 
+  // The reason that's given for a refusal is true.
+  spec ball = (old self).ball().word
+  claim if fails :unknown_word { not all_words.has(reply) }
+  claim if fails :already_played { not rulebook.is_new(@shots, reply) }
+  claim if fails :too_many_changes {
+    ball != reply and not rulebook.differ_in_one_lane(ball, reply)
+  }
+
+  claim if fails :not_stranded {
+    is_permutation(ball.bytes, reply.bytes) and not rulebook.is_stranded(@shots)
+  }
+
   if not is_built_in(reply) { fail Refusal.unknown_word }
   if has_played(@shots, reply) { fail Refusal.already_played }
   if changed_lane(@ball().word, reply) is some(lane) {
