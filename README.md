@@ -15,6 +15,20 @@ is replayed, and you can copy a link that replays it for a friend.
 
 It's written in Stet, whose pages are experimental. It has only been tried in Chromium.
 
+## Open questions
+
+The brief doesn't settle these.
+
+- **Should a match outlast a reload?** It ends without a warning. A rally that's still being played
+  is lost too, as it is by quitting, even if it would have been your best. The page could ask first,
+  or save the match.
+- **Should a serve be offered if it can lose at once?** Lexi can answer 20 of the 492 serves with a
+  word that has no return, and Pip 10 of them, as in MOUTH and MONTH. They could be left out.
+- **Should a rally outlast a change to the word list?** A saved or shared rally is judged by today's
+  words. Removing one can make it illegal, and so can adding one: with LEMAN, nobody is stranded in
+  DEMON, LEMON, MELON. Its link then fails, and the next point overwrites the saved one. Old rallies
+  could be read more leniently. Settle this before the words are checked against a dictionary.
+
 ## The rules
 
 - An ordinary return is a built-in word that changes exactly one position.
@@ -52,8 +66,8 @@ The proofs cover site/src/rules/, and stop where the page calls it.
 - No rally holds a word twice, or a word that isn't built in. Each ordinary return changes just the
   letter of its lane. Each tweener is an anagram by a stranded player, and flies down the changed lane
   that's farthest from the opponent, or the left one in a tie.
-- A rally accepts a return exactly when the rules allow it. The reason given for a refusal is only
-  tested.
+- A rally accepts a return exactly when the rules allow it. The reason given for a refusal is true,
+  though its wording is only tested.
 - A word can be served exactly when it's built in and has three or more legal returns, and it goes down
   the middle. The build fails if the word list has a word twice.
 - Every rally reads back from its link's text as it was written, and no text makes the reader panic.
@@ -66,6 +80,8 @@ The proofs cover site/src/rules/, and stop where the page calls it.
 - A legal word that's entered while the person's clock runs is played. A word that's refused, late or
   out of turn changes neither the rally nor the clock.
 - The clock runs by just the time that it's given, and the point ends when a ball arrives unanswered.
+  The person's clock starts as the computer returns the ball, and its count of seconds is the time
+  left, rounded up.
 
 **The computer**
 
@@ -99,10 +115,12 @@ claims are about calls that return.
 - **The umpire's words, and the paths of the ball and players,** live and in a replay.
 - **The page,** which has to pass the rules the right keys, time, level and pace, and show what they
   answer. Its tests play whole matches, pause, stall, share links, keep a best rally, change the
-  settings from a second tab and use a phone's keys. They read back the scoreboard, the clock and the
-  hint, and from the canvas the lit lane and the colored letters.
+  settings from a second tab and use a phone's keys with two thumbs. They read back the scoreboard, the
+  clock and the hint, and from the canvas the lit lane and the colored letters.
+- **When a sound starts,** and that Mute asks for them all to stop.
 
-The rest of the drawing was checked by eye. The code for the sounds runs in the tests, but nobody has
+The rest of the drawing was checked by eye. In live play, the ball and the player snap into place for a
+tweener, though they glide there in a replay. The code for the sounds runs in the tests, but nobody has
 listened to them.
 
 ## The code
