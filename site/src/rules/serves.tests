@@ -1,4 +1,5 @@
 import ./dictionary { all_words }
+import ./highlight
 import ./word { Word }
 
 fn count_changes(from: Word, to: Word) -> Int { [0, 1, 2, 3, 4].count(i => from[i] != to[i]) }
@@ -17,4 +18,28 @@ test "the serves change from one point to the next" {
   var rng = random.new(1), served = Set<Word>()
   for _ in 0..20 { served.add(draw(:computer, 1, edit rng)[0].ball().word) }
   expect served.size >= 17
+}
+
+// Each of these has a return, such as MONTH for MOUTH, that no word answers.
+const losing_serves = """
+  calls capes cheat faces flame grape grass grave kinds knows
+  meals mouth nests pumps rains stars timed whose winds would
+  """
+
+fn draw_words(server: Side, count: Size) -> List<Word> {
+  var rng = random.new(1)
+  draw(server, count, edit rng).map(serve => serve.ball().word).sorted()
+}
+
+test "the computer has 492 serves, and the person is offered all but the 20 that can lose at once" {
+  set_time_limit(120s)
+  losing = losing_serves.words().list()
+  (served, offered) = (draw_words(:computer, 492), draw_words(:human, 472))
+  expect offered.filter(word => losing.has(word)) == []
+  expect offered == served.filter(word => not losing.has(word))
+  expect offered.has("stare") and served.has("mouth")
+}
+
+test "a rally that begins with a serve that can lose at once still opens" {
+  for word in losing_serves.words() { expect highlight.parse("human-{word}")?.shots.size == 1 }
 }
