@@ -4,6 +4,7 @@ import ./dictionary { Level }
 import ./highlight
 import ./point { Point }
 import ./rally { Rally, Side }
+import ./rulebook
 import ./score { Board, Score }
 import ./serves
 import ./timing { Pace }
@@ -31,6 +32,12 @@ pub type Contest {
       and keeps_to_level(point.rally, @level)
   }
   claim every rally in @finished_rallies { keeps_to_level(rally, @level) }
+  // Someone who takes a serve that they were offered can always return the computer's first shot.
+  claim if @phase is :choosing_serve(offers) {
+    every offer in offers { leaves_a_turn(offer) }
+  }
+  claim if @phase is :playing(point) { leaves_a_turn(point.rally) }
+  claim every rally in @finished_rallies { leaves_a_turn(rally) }
   // Each finished rally is scored once, and nothing else is.
   claim @score.board() == board_after(@finished_rallies)
   claim match @phase {
@@ -161,6 +168,12 @@ spec fn keeps_to_level(rally: Rally, level: Level) -> Bool {
   every i in 0..rally.shots.size {
     if rally.hitter(i) == :computer { level.knows(rally.shots[i].word) }
   }
+}
+
+spec fn leaves_a_turn(rally: Rally) -> Bool {
+  if rally.server == :computer { return true }
+  if rally.shots.size == 1 { return rulebook.is_safe_serve(rally.shots) }
+  rulebook.legal_returns(rally.shots[..2]).size > 0
 }
 
 spec fn Contest.has_settings_of(self, other: Contest) -> Bool {

@@ -98,3 +98,10 @@ pub spec fn replies_left(shots: [Shot], reply: Word) -> Int {
 
   legal_returns(shots + [shot_for(shots, reply)]).size
 }
+
+// Whatever the receiver does with this serve, the server has a legal reply.
+pub spec fn is_safe_serve(shots: [Shot]) -> Bool {
+  require shots.size == 1
+
+  every reply in legal_returns(shots) { replies_left(shots, reply) > 0 }
+}
