@@ -22,8 +22,6 @@ The brief doesn't settle these.
 - **Should a match outlast a reload?** It ends without a warning. A rally that's still being played
   is lost too, as it is by quitting, even if it would have been your best. The page could ask first,
   or save the match.
-- **Should a serve be offered if it can lose at once?** Lexi can answer 20 of the 492 serves with a
-  word that has no return, and Pip 10 of them, as in MOUTH and MONTH. They could be left out.
 - **Should a rally outlast a change to the word list?** A saved or shared rally is judged by today's
   words. Removing one can make it illegal, and so can adding one: with LEMAN, nobody is stranded in
   DEMON, LEMON, MELON. Its link then fails, and the next point overwrites the saved one. Old rallies
@@ -38,6 +36,8 @@ The brief doesn't settle these.
   computer always gets an eighth of the standard time.
 - A stranded player may play an anagram, which is a shot between the legs, or tweener.
 - A serve goes down the middle, and has at least three legal returns. You choose yours from three.
+- You're offered only serves where every legal return, of any level, leaves you a legal reply, which
+  may be a tweener. That's 472 of the computer's 492. It can still serve MOUTH, and lose to MONTH.
 - The computer plays only its level's words. Each takes a random time to come to mind, and of those
   that come in time, it plays the one that leaves the fewest replies. If none does, it misses.
 - A ball with no legal return wins the point without the wait.
@@ -97,6 +97,8 @@ The proofs cover site/src/rules/, and stop where the page calls it.
   it is. The person is offered three different serves, and can play any of those and no other. Each
   serve is a Rookie word with at least three Rookie returns. That the word list has enough of them is
   only tested.
+- After a serve that the person was offered, the computer's first shot always has a legal return.
+  That just 20 serves are left out for this is only tested.
 - Each point goes once to its last hitter. A game takes four points and a lead of two, the serve
   changes with each game, and two games win. After that no point starts, and the score stands.
 - 15, 30, 40, AD, deuce, and game, break and match point are each named just when they apply.

@@ -70,7 +70,7 @@ pub fn choose_return(rally: Rally, thoughts: [Thought], time: Int) -> Word? {
     invariant if toughest is some(best) { fewest == replies_left(rally.shots, best) }
 
     if thought.time >= time { continue }
-    replies = count_replies(rally, thought.word)
+    replies = rally.count_replies(thought.word)
     if toughest is none or replies < fewest {
       toughest = thought.word
       fewest = replies
@@ -86,13 +86,4 @@ pub spec fn is_best_choice(choice: Word?, rally: Rally, thoughts: [Thought], tim
   came_in_time and every other in thoughts {
     other.time >= time or replies_left(rally.shots, chosen) <= replies_left(rally.shots, other.word)
   }
-}
-
-fn count_replies(rally: Rally, candidate: Word) -> Int {
-  proved require rally.is_legal(candidate)
-  claim result == replies_left(rally.shots, candidate)
-
-  var after = copy rally
-  after.play(candidate) catch _ { panic("only legal returns are weighed") }
-  after.legal_returns().size
 }

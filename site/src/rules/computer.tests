@@ -21,8 +21,8 @@ test "the computer can't return a ball if it knows none of the replies" {
 test "a word that has been played doesn't count as a reply" {
   // Apart from APPLY, APPLE leaves AMPLE, and AMPLY leaves AMPLE and IMPLY.
   played = rally_of("apply")
-  expect count_replies(played, "apple") == 1
-  expect count_replies(played, "amply") == 2
+  expect played.count_replies("apple") == 1
+  expect played.count_replies("amply") == 2
 }
 
 test "with time to think of everything, the computer plays the word with the fewest replies" {

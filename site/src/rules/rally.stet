@@ -116,6 +116,16 @@ pub fn Rally.legal_returns(self) -> List<Word> {
   find_returns(@shots, @is_stranded())
 }
 
+// How many legal returns the opponent would have, if this word were played.
+pub fn Rally.count_replies(self, candidate: Word) -> Int {
+  proved require @is_legal(candidate)
+  claim result == rulebook.replies_left(@shots, candidate)
+
+  var after = copy self
+  after.play(candidate) catch _ { panic("only legal returns are weighed") }
+  after.legal_returns().size
+}
+
 // These take the shots alone, since a serve has to be checked before it's a Rally.
 fn find_returns(shots: [Shot], is_stranded: Bool) -> List<Word> {
   proved require shots.size >= 1 and is_stranded == rulebook.is_stranded(shots)

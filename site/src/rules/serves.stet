@@ -6,14 +6,23 @@ import ./rulebook
 
 // Draws `count` different serves. The rules only ask for three legal returns, but three obscure
 // ones would be an ace. So these are everyday words with everyday returns, which every level knows.
+//
+// The person is offered only serves that can't lose at once. The computer's can, since finding the
+// winning return is a fair reward.
 pub fn draw(server: Side, count: Size, edit rng: Rng) -> List<Rally> {
   claim result.size == count and are_everyday_serves(result, server)
+  claim if server == :human {
+    every serve in result { rulebook.is_safe_serve(serve.shots) }
+  }
 
   var candidates = dictionary.all_words.filter(word => Level.rookie.knows(word))
   var serves = List<Rally>()
   while serves.size < count {
     invariant every word in candidates { Level.rookie.knows(word) }
     invariant serves.size <= count and are_everyday_serves(serves, server)
+    invariant if server == :human {
+      every serve in serves { rulebook.is_safe_serve(serve.shots) }
+    }
 
     candidate = candidates.swap_remove(rng.below(candidates.size))
 
@@ -21,10 +30,18 @@ pub fn draw(server: Side, count: Size, edit rng: Rng) -> List<Rally> {
     if serves.any(drawn => drawn.ball().word == candidate) { continue }
     serve = Rally.serve(server, candidate) else continue
     everyday_returns = serve.legal_returns().count(reply => Level.rookie.knows(reply))
-    if everyday_returns >= fewest_serve_returns { serves.push(serve) }
+    if everyday_returns < fewest_serve_returns { continue }
+    if server == :computer or not can_lose_at_once(serve) { serves.push(serve) }
   }
 
   serves
+}
+
+fn can_lose_at_once(serve: Rally) -> Bool {
+  proved require serve.shots.size == 1
+  claim result == not rulebook.is_safe_serve(serve.shots)
+
+  serve.legal_returns().any(reply => serve.count_replies(reply) == 0)
 }
 
 pub spec fn are_everyday_serves(serves: [Rally], server: Side) -> Bool {
