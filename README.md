@@ -114,15 +114,15 @@ claims are about calls that return.
 ## What's only tested
 
 - **That a match comes to an end without a panic,** on generated matches whose calls come in any order.
-- **The umpire's words, and the paths of the ball and players,** live and in a replay.
+- **The umpire's words, and the paths of the ball and players,** live and in a replay. Nothing jumps
+  from one shot to the next, even for a tweener, however early or late its word is typed.
 - **The page,** which has to pass the rules the right keys, time, level and pace, and show what they
   answer. Its tests play whole matches, pause, stall, share links, keep a best rally, change the
   settings from a second tab and use a phone's keys with two thumbs. They read back the scoreboard, the
   clock and the hint, and from the canvas the lit lane and the colored letters.
 - **When a sound starts,** and that Mute asks for them all to stop.
 
-The rest of the drawing was checked by eye. In live play, the ball and the player snap into place for a
-tweener, though they glide there in a replay. The code for the sounds runs in the tests, but nobody has
+The rest of the drawing was checked by eye. The code for the sounds runs in the tests, but nobody has
 listened to them.
 
 ## The code

@@ -2,8 +2,9 @@
 // bounces, and then creeps toward them for as long as their clock runs.
 import ../rules/contest { Phase }
 import ../rules/point { Flight, Point }
+import ../rules/word { is_anagram }
 import ./scene { Instant, Scene, bounce, short_reach }
-import ./space { blend }
+import ./space { blend, ease }
 
 // The time constant of the ball's rush over the net.
 const rush_time = 330.0
@@ -20,12 +21,17 @@ pub fn scene_of(phase: Phase) -> Scene {
 fn in_flight(point: Point) -> Scene {
   flight = point.flight
   is_slowed = point.rally.receiver() == :human and not flight.returns.is_empty()
+
+  // The computer has chosen its word by now, so it lines up a tweener just as it does in a replay.
+  plans_tweener =
+    flight.computer_reply is some(reply) and is_anagram(point.rally.ball().word, reply)
   instant = Instant {
     index: point.rally.shots.size - 1,
     progress: if is_slowed { slowed_progress(flight) } else { flight.share_used() },
     since_hit: F64(flight.elapsed()),
     since_miss: F64(flight.overtime()),
     reach: if is_slowed or flight.computer_reply is not none { 1.0 } else { short_reach },
+    tweener_intent: if plans_tweener { 1.0 } else { 0.0 },
   }
 
   scene.at(point.rally, instant)
@@ -35,10 +41,13 @@ fn in_flight(point: Point) -> Scene {
 fn in_windup(point: Point) -> Scene {
   share = F64(point.flight.age) / F64(point.flight.windup)
   answered = point.answered_flight else return scene.toss(point.rally.server, share)
+  hurry = ease(share, 0.0, 1.0)
   instant = Instant {
     index: point.rally.shots.size - 2,
     progress: blend(slowed_progress(answered), 1.0, share),
     since_hit: F64(answered.elapsed() + point.flight.age),
+    tweener_intent: if point.rally.ball().stroke == :tweener { hurry } else { 0.0 },
+    hurry,
   }
 
   scene.at(point.rally, instant)

@@ -32,5 +32,15 @@ pub fn scene_at(rally: Rally, time: Int) -> Scene {
   progress = min(F64(since_hit) / F64(flight), 1.0)
   since_miss = F64(max(since_hit - flight, 0))
   reach = if index == last { scene.short_reach } else { 1.0 }
-  scene.at(rally, Instant { index, progress, since_hit: F64(since_hit), since_miss, reach })
+  tweener_intent = if scene.is_tweener(rally, index + 1) { 1.0 } else { 0.0 }
+  instant = Instant {
+    index,
+    progress,
+    since_hit: F64(since_hit),
+    since_miss,
+    reach,
+    tweener_intent,
+  }
+
+  scene.at(rally, instant)
 }

@@ -27,6 +27,11 @@ pub data Instant {
   since_miss: F64 = 0.0,
   // How much of their run the receiver will manage, from 0 to 1.
   reach: F64 = 1.0,
+  // How far the receiver has committed to a tweener, from 0 to 1. The rally can't say, since in live
+  // play it gains the next shot all at once.
+  tweener_intent: F64,
+  // This goes from 0 to 1 while an answer cuts the flight short, and with it the follow-through.
+  hurry: F64 = 0.0,
 }
 
 // Each part of a pose is 0 for someone who's standing ready.
@@ -70,7 +75,7 @@ pub fn at(rally: Rally, instant: Instant) -> Scene {
 
   // The trail shrinks as the ball slows down.
   spacing = blend(0.014, 0.002, ease(instant.since_hit, 500.0, 1800.0))
-  trail = List.filled_by(14, i => ball_spot(rally, index, max(progress - spacing * F64(i), 0.0)))
+  trail = List.filled_by(14, i => ball_spot(rally, instant, max(progress - spacing * F64(i), 0.0)))
   Scene {
     human,
     computer,
@@ -93,22 +98,24 @@ pub fn baseline(side: Side) -> F64 {
   if side == :human { 0.0 } else { 1.0 }
 }
 
-fn is_tweener(rally: Rally, index: Int) -> Bool { rally.shots.get(index)?.stroke == :tweener }
+pub fn is_tweener(rally: Rally, index: Int) -> Bool { rally.shots.get(index)?.stroke == :tweener }
 
 fn contact_height(rally: Rally, index: Int) -> F64 {
   if index == 0 { return serve_height }
   if is_tweener(rally, index) { tweener_height } else { racket_height }
 }
 
-fn ball_spot(rally: Rally, index: Int, progress: F64) -> Spot {
+fn ball_spot(rally: Rally, instant: Instant, progress: F64) -> Spot {
+  index = instant.index
   side = rally.hitter(index)
   from = lane_center(rally.hit_from(index))
   to = lane_center(rally.shots[index].lane)
+  end_height = blend(racket_height, tweener_height, instant.tweener_intent)
   Spot {
     // The ball swerves early, so that it crosses the net over the letter that changed.
     x: blend(from, to, ease(progress, -0.5, 0.5) * 2.0 - 1.0) + elbow_room,
     depth: blend(baseline(side), baseline(side.other()), progress),
-    height: ball_height(contact_height(rally, index), contact_height(rally, index + 1), progress),
+    height: ball_height(contact_height(rally, index), end_height, progress),
   }
 }
 
@@ -123,9 +130,10 @@ fn ball_height(start: F64, end: F64, progress: F64) -> F64 {
 }
 
 fn hitter(rally: Rally, instant: Instant) -> Figure {
-  unsettled = 1.0 - ease(instant.since_hit, 300.0, 800.0)
+  unhurried = 1.0 - instant.hurry
+  unsettled = (1.0 - ease(instant.since_hit, 300.0, 800.0)) * unhurried
   tweener = if is_tweener(rally, instant.index) {
-    1.0 - ease(instant.since_hit, 600.0, 900.0)
+    (1.0 - ease(instant.since_hit, 600.0, 900.0)) * unhurried
   } else {
     0.0
   }
@@ -146,7 +154,7 @@ fn receiver(rally: Rally, instant: Instant) -> Figure {
   to = lane_center(rally.shots[index].lane)
   covered = instant.progress.powi(3)
   readiness = ease(instant.progress, bounce, 1.0) - ease(instant.since_miss, 100.0, 900.0)
-  tweener = if is_tweener(rally, index + 1) { readiness } else { 0.0 }
+  tweener = readiness * instant.tweener_intent
   Figure {
     x: blend(from, to, covered * instant.reach) + blend(-elbow_room, elbow_room, tweener),
     stride: (covered * 2.0 * pi * F64(rally.run_for(index))).sin(),
