@@ -49,6 +49,31 @@ pub fn serve_until_returned(tab: BrowserTab) {
   }
 }
 
+// Plays a match's first rally, and gives its words as soon as there are enough. If the last is the
+// person's, it has been accepted but not yet hit.
+pub fn play_shots(tab: BrowserTab, count: Int) -> List<Text> {
+  var played: List<Text> = [tab.texts(css(".serve"))[0].lower_ascii()]
+  serve(tab)
+  while played.size < count {
+    expect wait_for_turn(tab)
+    played = rally_words(tab)
+    if played.size == count { break }
+
+    // The reply with the most returns is the likeliest to keep the rally going.
+    reply = ordinary_returns(played).max_by(word => ordinary_returns(played + [copy word]).size)
+      else panic("the rally ran out of words")
+    type_word(tab, reply)
+    played.push(reply)
+  }
+
+  played
+}
+
+pub fn quit(tab: BrowserTab) {
+  tab.click("Pause")
+  tab.click("Quit the match")
+}
+
 pub fn let_time_run_out(tab: BrowserTab) {
   while tab.count(role(:timer)) > 0 { wait(2s) }
   wait(1s)

@@ -1,6 +1,7 @@
 import test_tabs { BrowserTab, css }
 import ./helpers {
-  changed_lanes, let_time_run_out, open_page, rally_words, serve_until_returned, text_of,
+  changed_lanes, let_time_run_out, open_page, play_shots, quit, rally_words, serve_until_returned,
+  text_of,
 }
 
 with test_tabs
@@ -35,6 +36,13 @@ test "the best rally gives way only to a longer one, unless it breaks a rule" {
   tab.click("Copy a link to this rally")
   best = if is_kept { Text(earlier) } else { "human-{played[0]}-{played[1]}" }
   expect tab.copied()?.ends_with("?rally={best}") == true
+}
+
+test "a record rally is kept if the person leaves while their clock runs, and beats nobody" {
+  tab = helpers.start_match()
+  _ = play_shots(tab, 4)
+  if each(true, false) { quit(tab) } else { tab.reload() }
+  expect tab.is_visible("Your best rally: 4 shots") and tab.count(css(".trophy")) == 0
 }
 
 test "a choice in another tab doesn't change the match that's being played" {
