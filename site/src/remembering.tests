@@ -1,4 +1,4 @@
-import test_tabs { BrowserTab, css }
+import test_tabs { BrowserTab, css, wait }
 import ./helpers {
   changed_lanes, let_time_run_out, open_page, play_shots, quit, rally_words, serve_until_returned,
   text_of,
@@ -17,6 +17,14 @@ fn open_with_best(rally: Str) -> BrowserTab {
   tab
 }
 
+// The link to the best rally, less the page's address.
+fn best_rally(tab: BrowserTab) -> Text {
+  tab.click(css("button", showing: "Your best rally"))
+  tab.click("Copy a link to this rally")
+  (_, some(rally)) = (tab.copied() else "").cut_text("?rally=") else panic("no link was copied")
+  rally
+}
+
 test "the best rally gives way only to a longer one, unless it breaks a rule" {
   set_time_limit(120s)
   (earlier, is_kept) = each(
@@ -32,10 +40,7 @@ test "the best rally gives way only to a longer one, unless it breaks a rule" {
   played = rally_words(tab)
   let_time_run_out(tab)
   tab.reload()
-  tab.click(css("button", showing: "Your best rally"))
-  tab.click("Copy a link to this rally")
-  best = if is_kept { Text(earlier) } else { "human-{played[0]}-{played[1]}" }
-  expect tab.copied()?.ends_with("?rally={best}") == true
+  expect best_rally(tab) == if is_kept { Text(earlier) } else { "human-{played[0]}-{played[1]}" }
 }
 
 test "a record rally is kept if the person leaves while their clock runs, and beats nobody" {
@@ -43,6 +48,60 @@ test "a record rally is kept if the person leaves while their clock runs, and be
   _ = play_shots(tab, 4)
   if each(true, false) { quit(tab) } else { tab.reload() }
   expect tab.is_visible("Your best rally: 4 shots") and tab.count(css(".trophy")) == 0
+}
+
+type Exit = quit | reload | close
+
+// Gives the tab that shows the lobby afterward.
+fn leave(tab: BrowserTab, exit: Exit) -> BrowserTab {
+  match exit {
+    :quit => quit(tab)
+    :reload => tab.reload()
+    :close => {
+      tab.close()
+      return open_page()
+    }
+  }
+
+  tab
+}
+
+test "however a rally is cut short, it's the best just if its words so far beat the earlier one" {
+  set_time_limit(180s)
+  (earlier, length, shots) = each(
+    ("", 0, 1),
+    ("computer-demon-lemon", 2, 3),
+    ("human-demon-lemon-melon", 5, 5),
+    ("human-demon-lemon-melon", 5, 6),
+  )
+
+  tab = open_with_best(earlier)
+  tab.click("Play Pip")
+  played = play_shots(tab, shots)
+  lobby = leave(tab, each(Exit.quit, Exit.reload, Exit.close))
+  expect lobby.count(css(".trophy")) == 0
+  expect best_rally(lobby)
+    == if shots > length { "human-{played.join("-")}" } else { Text(earlier) }
+}
+
+test "a word that the computer has chosen doesn't count until it's hit" {
+  tab = helpers.start_match()
+  played = play_shots(tab, 1)
+
+  // The toss takes 0.8 seconds, and the serve 2.5 more.
+  wait(3s)
+  quit(tab)
+  expect best_rally(tab) == "human-{played[0]}"
+}
+
+test "a shorter rally that's left in one tab doesn't replace a record from another" {
+  first = helpers.start_match()
+  second = helpers.start_match()
+  record = play_shots(second, 3)
+  second.close()
+  _ = play_shots(first, 2)
+  quit(first)
+  expect best_rally(first) == "human-{record.join("-")}"
 }
 
 test "a choice in another tab doesn't change the match that's being played" {

@@ -2,6 +2,7 @@
 import ../rules/commentary
 import ../rules/contest { Contest }
 import ../rules/dictionary { Level }
+import ../rules/highlight
 import ../rules/timing { Pace }
 import ../rules/word { Word }
 import ./profile
@@ -24,6 +25,12 @@ pub live may_leave_point =
   @current?.phase is some(:point_over(point)) and point.flight.overtime() >= time_before_next_point
 
 pub live is_match_over = @current?.score.winner() is not none
+
+// A page can go at any moment, and without notice, so no record may be left waiting to be saved.
+tested claim if @current?.point() is some(point)
+  and (point.rally.last_hitter() == :human or point.flight.is_struck()) {
+  not highlight.beats(point.rally, profile.best_rally)
+}
 
 pub fn start(level: Level, pace: Pace) {
   @current = Contest(level, pace, Random.below(1 << 48))
