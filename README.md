@@ -19,9 +19,8 @@ It's written in Stet, whose pages are experimental. It has only been tried in Ch
 
 The brief doesn't settle these.
 
-- **Should a match outlast a reload?** It ends without a warning. A rally that's still being played
-  is lost too, as it is by quitting, even if it would have been your best. The page could ask first,
-  or save the match.
+- **Should a match outlast a reload?** It ends without a warning. The page could ask first, or save
+  the match.
 - **Should a rally outlast a change to the word list?** A saved or shared rally is judged by today's
   words. Removing one can make it illegal, and so can adding one: with LEMAN, nobody is stranded in
   DEMON, LEMON, MELON. Its link then fails, and the next point overwrites the saved one. Old rallies
@@ -42,6 +41,9 @@ The brief doesn't settle these.
   that come in time, it plays the one that leaves the fewest replies. If none does, it misses.
 - A ball with no legal return wins the point without the wait.
 - Games are scored as in tennis, and two win the match.
+- A rally that's cut short by quitting, reloading or closing the tab still counts for your best rally,
+  with its words so far. Your word counts once it's accepted, and the computer's once it's hit. Such a
+  rally scores no point and beats no opponent.
 
 ### Where the brief was open
 
@@ -99,6 +101,8 @@ The proofs cover site/src/rules/, and stop where the page calls it.
   only tested.
 - After a serve that the person was offered, the computer's first shot always has a legal return.
   That just 20 serves are left out for this is only tested.
+- A rally so far has each word of the person's that was accepted, and each of the computer's that was
+  hit. A rally beats another just when it's longer. Saving the best one is only tested.
 - Each point goes once to its last hitter. A game takes four points and a lead of two, the serve
   changes with each game, and two games win. After that no point starts, and the score stands.
 - 15, 30, 40, AD, deuce, and game, break and match point are each named just when they apply.
@@ -120,6 +124,8 @@ claims are about calls that return.
   answer. Its tests play whole matches, pause, stall, share links, keep a best rally, change the
   settings from a second tab and use a phone's keys with two thumbs. They read back the scoreboard, the
   clock and the hint, and from the canvas the lit lane and the colored letters.
+- **That a record is saved as soon as it's set,** which is checked after each event of each page test,
+  and that it gives way only to a better one, after a quit, a reload or a closed tab.
 - **When a sound starts,** and that Mute asks for them all to stop.
 
 The rest of the drawing was checked by eye. The code for the sounds runs in the tests, but nobody has

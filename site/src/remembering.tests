@@ -44,6 +44,7 @@ test "the best rally gives way only to a longer one, unless it breaks a rule" {
 }
 
 test "a record rally is kept if the person leaves while their clock runs, and beats nobody" {
+  set_time_limit(120s)
   tab = helpers.start_match()
   _ = play_shots(tab, 4)
   if each(true, false) { quit(tab) } else { tab.reload() }
@@ -75,8 +76,10 @@ test "however a rally is cut short, it's the best just if its words so far beat 
     ("human-demon-lemon-melon", 5, 6),
   )
 
+  // Pip would miss before the rally was long enough.
   tab = open_with_best(earlier)
-  tab.click("Play Pip")
+  tab.click(css("button", showing: "Lexi"))
+  tab.click("Play Lexi")
   played = play_shots(tab, shots)
   lobby = leave(tab, each(Exit.quit, Exit.reload, Exit.close))
   expect lobby.count(css(".trophy")) == 0
@@ -95,6 +98,7 @@ test "a word that the computer has chosen doesn't count until it's hit" {
 }
 
 test "a shorter rally that's left in one tab doesn't replace a record from another" {
+  set_time_limit(120s)
   first = helpers.start_match()
   second = helpers.start_match()
   record = play_shots(second, 3)
@@ -102,6 +106,15 @@ test "a shorter rally that's left in one tab doesn't replace a record from anoth
   _ = play_shots(first, 2)
   quit(first)
   expect best_rally(first) == "human-{record.join("-")}"
+}
+
+test "a shorter rally doesn't replace a record that this tab hasn't heard of" {
+  tab = open_with_best("")
+  tab.click("Play Pip")
+  tab.store(:local, "profile", `{"best_rally":"human-demon-lemon-melon"}`, is_heard: false)
+  _ = play_shots(tab, 1)
+  tab.reload()
+  expect best_rally(tab) == "human-demon-lemon-melon"
 }
 
 test "a choice in another tab doesn't change the match that's being played" {

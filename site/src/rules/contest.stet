@@ -32,6 +32,10 @@ pub type Contest {
       and keeps_to_level(point.rally, @level)
   }
   claim every rally in @finished_rallies { keeps_to_level(rally, @level) }
+  // The computer winds up only to serve.
+  claim if @phase is :playing(point) and point.rally.last_hitter() == :computer {
+    point.flight.is_struck() or point.rally.shots.size == 1
+  }
   // Someone who takes a serve that they were offered can always return the computer's first shot.
   claim if @phase is :choosing_serve(offers) {
     every offer in offers { leaves_a_turn(offer) }
@@ -134,6 +138,23 @@ pub fn Contest.start_next_point(edit self) {
 // The point that's being played, or that has just ended.
 pub fn Contest.point(self) -> read Point? {
   if @phase is :playing(point) | :point_over(point) { point } else { none }
+}
+
+// The words of the point that count so far. The person's word counts once it's accepted, and the
+// computer's once it's hit.
+pub fn Contest.rally_so_far(self) -> read Rally? {
+  claim if @phase is :playing(played) | :point_over(played) {
+    if played.rally.last_hitter() == :human or played.flight.age >= played.flight.windup {
+      result == played.rally
+    } else {
+      result is none and played.rally.shots.size == 1
+    }
+  } else {
+    result is none
+  }
+
+  point = try @point()
+  if point.rally.server == :computer and point.shots_struck() == 0 { none } else { point.rally }
 }
 
 // Whether it's the person's turn to type a word.

@@ -86,3 +86,22 @@ test "a match comes to an end, even if calls come out of turn" (
   expect winner is not none and contest.finished_rallies.last()?.last_hitter() == winner
   expect contest.finished_rallies.count(rally => rally.last_hitter() == winner) >= 8
 }
+
+test "the person's word counts once it's accepted, and the computer's serve once it's hit" {
+  var contest = Contest(:legend, :standard, 1)
+  expect contest.rally_so_far() is none
+  expect contest.serve(offered(contest)[0])
+  expect contest.rally_so_far()?.shots.size == 1
+
+  while contest.score.server() == :human {
+    contest.start_next_point()
+    if offered(contest).first() is some(offer) { expect contest.serve(offer) }
+    contest.advance(30_000)
+  }
+
+  contest.start_next_point()
+  contest.advance(799)
+  expect contest.rally_so_far() is none
+  contest.advance(1)
+  expect contest.rally_so_far()?.shots.size == 1
+}

@@ -27,8 +27,8 @@ pub data Instant {
   since_miss: F64 = 0.0,
   // How much of their run the receiver will manage, from 0 to 1.
   reach: F64 = 1.0,
-  // How far the receiver has committed to a tweener, from 0 to 1. The rally can't say, since in live
-  // play it gains the next shot all at once.
+  // How far the receiver has committed to a tweener, from 0 to 1. The rally can't say, since in
+  // live play it gains the next shot all at once.
   tweener_intent: F64,
   // This goes from 0 to 1 while an answer cuts the flight short, and with it the follow-through.
   hurry: F64 = 0.0,

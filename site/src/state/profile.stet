@@ -35,10 +35,14 @@ pub fn set_hints(are_on: Bool) { @saved.change(it => it.wants_hints = are_on) }
 
 pub fn toggle_sound() { @saved.change(it => it.is_muted = not it.is_muted) }
 
-pub fn record_rally(finished: Rally) {
+pub fn record_rally(played: Rally) {
+  // Reading a long best rally again would cost a frame, and most shots set no record.
+  if not highlight.beats(played, @best_rally) { return }
+
+  // Another tab may have just saved a better one.
   @saved.change(it => {
-    if highlight.beats(finished, highlight.parse(it.best_rally)) {
-      it.best_rally = highlight.write(finished)
+    if highlight.beats(played, highlight.parse(it.best_rally)) {
+      it.best_rally = highlight.write(played)
     }
   })
 }

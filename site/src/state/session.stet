@@ -19,6 +19,7 @@ pub var typed = ""
 pub var fault: Fault? = none
 
 live is_rallying = @current?.phase is some(:playing(_))
+live shots_so_far = @current?.rally_so_far()?.shots.size else 0
 pub live accepts_letters = @current?.awaits_human() else false
 
 pub live may_leave_point =
@@ -28,7 +29,7 @@ pub live is_match_over = @current?.score.winner() is not none
 
 // A page can go at any moment, and without notice, so no record may be left waiting to be saved.
 tested claim if @current?.point() is some(point)
-  and (point.rally.last_hitter() == :human or point.flight.is_struck()) {
+    and (point.rally.last_hitter() == :human or point.flight.is_struck()) {
   not highlight.beats(point.rally, profile.best_rally)
 }
 
@@ -57,16 +58,21 @@ task pause_when_away {
 
 pub fn advance(elapsed: Size) {
   if @is_paused { return }
-  was_rallying = @is_rallying
+  (was_rallying, shots_before) = (@is_rallying, @shots_so_far)
   if edit @current is some(playing) { playing.advance(elapsed) }
-  if was_rallying and not @is_rallying { record_point() }
+  if @shots_so_far > shots_before { record_rally() }
+  if was_rallying and not @is_rallying { record_win() }
   if edit @fault is some(latest) { latest.age += elapsed }
   if not @accepts_letters { clear_entry() }
 }
 
-fn record_point() {
+// This is done at each shot, since the rally may never be finished.
+fn record_rally() {
+  if @current?.rally_so_far() is some(played) { profile.record_rally(played) }
+}
+
+fn record_win() {
   playing = @current else return
-  if playing.finished_rallies.last() is some(finished) { profile.record_rally(finished) }
   if playing.score.winner() == :human { profile.record_win(playing.level) }
 }
 
@@ -86,7 +92,11 @@ pub fn erase_letter() { @typed.truncate(max(@typed.size - 1, 0)) }
 pub fn play(attempt: Word) {
   number = (@fault?.number else 0) + 1
   clear_entry()
-  if try_playing(attempt) is some(message) { @fault = Fault { number, attempt, message } }
+  if try_playing(attempt) is some(message) {
+    @fault = Fault { number, attempt, message }
+  } else {
+    record_rally()
+  }
 }
 
 // Gives the reason, if the word is refused.
