@@ -19,8 +19,6 @@ It's written in Stet, whose pages are experimental. It has only been tried in Ch
 
 The brief doesn't settle these.
 
-- **Should a match outlast a reload?** It ends without a warning. The page could ask first, or save
-  the match.
 - **Should a rally outlast a change to the word list?** A saved or shared rally is judged by today's
   words. Removing one can make it illegal, and so can adding one: with LEMAN, nobody is stranded in
   DEMON, LEMON, MELON. Its link then fails, and the next point overwrites the saved one. Old rallies
@@ -53,8 +51,13 @@ The brief doesn't settle these.
 - **The best rally** is the longest, whoever won it, with a tweener counted as three shots. A tie goes
   to the earlier one.
 
-The browser keeps your settings, the opponents you've beaten and your best rally, but a reload ends
-a match.
+### What's kept
+
+The browser keeps your settings, the opponents you've beaten and your best rally, but a match doesn't
+outlast a reload. So from its first serve until it's won, the browser asks before the page is reloaded,
+closed or left. A phone may not ask. Staying keeps the match, and the time spent on the question counts
+as any other stall does, for a quarter of a second at most. If the question takes the window's focus, as
+Chromium's does, a rally is paused too. "Quit the match" doesn't ask.
 
 The 4,930 words were written for this game and sorted into levels by judgment. They haven't been
 checked against a dictionary, and some real words are missing. They're in site/src/rules/words/.
@@ -126,6 +129,8 @@ claims are about calls that return.
   clock and the hint, and from the canvas the lit lane and the colored letters.
 - **That a record is saved as soon as it's set,** which is checked after each event of each page test,
   and that it gives way only to a better one, after a quit, a reload or a closed tab.
+- **When the browser asks before the page is left,** on every screen. A test's tab always agrees to go,
+  so staying, and closing the tab, were checked by hand.
 - **When a sound starts,** and that Mute asks for them all to stop.
 
 The rest of the drawing was checked by eye. The code for the sounds runs in the tests, but nobody has

@@ -140,6 +140,12 @@ pub fn Contest.point(self) -> read Point? {
   if @phase is :playing(point) | :point_over(point) { point } else { none }
 }
 
+// This is true from the first serve until the match is won.
+pub fn Contest.is_under_way(self) -> Bool {
+  has_begun = @phase is not :choosing_serve(_) or not @finished_rallies.is_empty()
+  has_begun and @score.winner() is none
+}
+
 // The words of the point that count so far. The person's word counts once it's accepted, and the
 // computer's once it's hit.
 pub fn Contest.rally_so_far(self) -> read Rally? {

@@ -1,4 +1,5 @@
 // The match that's being played, and the word that's being typed.
+import router
 import ../rules/commentary
 import ../rules/contest { Contest }
 import ../rules/dictionary { Level }
@@ -54,6 +55,12 @@ task pause_when_away {
     await Window.wait_for(["blur"])
     pause()
   }
+}
+
+task ask_before_losing_match {
+  run while @current?.is_under_way() else false
+
+  await router.ask_before_leaving("Leave the match? Its score will be lost.")
 }
 
 pub fn advance(elapsed: Size) {
