@@ -15,15 +15,6 @@ is replayed, and you can copy a link that replays it for a friend.
 
 It's written in Stet, whose pages are experimental. It has only been tried in Chromium.
 
-## Open questions
-
-The brief doesn't settle these.
-
-- **Should a rally outlast a change to the word list?** A saved or shared rally is judged by today's
-  words. Removing one can make it illegal, and so can adding one: with LEMAN, nobody is stranded in
-  DEMON, LEMON, MELON. Its link then fails, and the next point overwrites the saved one. Old rallies
-  could be read more leniently. Settle this before the words are checked against a dictionary.
-
 ## The rules
 
 - An ordinary return is a built-in word that changes exactly one position.
@@ -61,6 +52,10 @@ Chromium's does, a rally is paused too. "Quit the match" doesn't ask.
 
 The 4,930 words were written for this game and sorted into levels by judgment. They haven't been
 checked against a dictionary, and some real words are missing. They're in site/src/rules/words/.
+
+A rally that was once saved or shared always opens. It's judged strictly by the built-in words, so that
+set is part of the rules: no word can be added, removed or replaced until old rallies have been provided
+for. A test fails if one is. A word can still move to another level, which that test doesn't catch.
 
 ## What's proved
 

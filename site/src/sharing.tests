@@ -28,8 +28,15 @@ test "once a shared rally has been left, a reload doesn't bring it back" {
 }
 
 test "a link to a rally that breaks a rule opens the lobby" {
-  tab = open_page("/?rally=human-stare-share-stare")
+  tab = open_page(each("/?rally=human-stare-share-stare", "/?rally=human-stare-tears"))
   expect tab.is_visible("That link doesn't hold a legal rally.") and tab.is_visible("Play Pip")
+}
+
+test "an old link still opens, even with a serve that's no longer offered" {
+  (served, reply) = each(("mouth", "month"), ("calls", "calla"))
+  tab = open_page("/?rally=human-{served}-{reply}")
+  wait(3s)
+  expect rally_words(tab) == [served, reply]
 }
 
 test "a link keeps who served" {

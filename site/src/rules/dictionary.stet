@@ -1,4 +1,6 @@
 // The built-in words. A person may play any of them, and the computer only those of its level.
+//
+// Old rallies are judged by these words, so provide for them before adding or removing one.
 import ./word { Word, is_all_letters }
 
 // Each level knows its own list of words, and those of the levels before it.

@@ -1,3 +1,14 @@
+import codec
+import sha256
+
+// A saved or shared rally is judged by today's words. Removing one breaks the rallies that hold it,
+// and adding one can break a tweener: with LEMAN, nobody is stranded in DEMON, LEMON, MELON. So
+// don't just update the digest. Sorting leaves a word free to move to another level.
+test "the set of words is fixed: provide for old rallies first, or saved and shared ones won't open" {
+  words_of_old_rallies = "9dbc660adb9fb57da2ef93039a46d84bbd1cb86455d15112a7ee81b51fe0b5d9"
+  expect codec.hex(sha256.sha256(all_words.sorted().join(" "))) == words_of_old_rallies
+}
+
 test "every word is five small letters" {
   expect all_words.all(entry => entry.bytes.all(letter => letter is 'a'..='z'))
 }
