@@ -25,7 +25,8 @@ It's written in Stet, whose pages are experimental. It has only been tried in Ch
 - A stranded player may play an anagram, which is a shot between the legs, or tweener.
 - A serve goes down the middle, and has at least three legal returns. You choose yours from three.
 - You're offered only serves where every legal return, of any level, leaves you a legal reply, which
-  may be a tweener. That's 472 of the computer's 492. It can still serve MOUTH, and lose to MONTH.
+  may be a tweener. That's 472 of the 492 serves. The computer can serve all 492, so you can beat
+  its MOUTH with MONTH.
 - The computer plays only its level's words. Each takes a random time to come to mind, and of those
   that come in time, it plays the one that leaves the fewest replies. If none does, it misses.
 - A ball with no legal return wins the point without the wait.
@@ -49,6 +50,8 @@ outlast a reload. So from its first serve until it's won, the browser asks befor
 closed or left. A phone may not ask. Staying keeps the match, and the time spent on the question counts
 as any other stall does, for a quarter of a second at most. If the question takes the window's focus, as
 Chromium's does, a rally is paused too. "Quit the match" doesn't ask.
+
+### The words
 
 The 4,930 words were written for this game and sorted into levels by judgment. They haven't been
 checked against a dictionary, and some real words are missing. They're in site/src/rules/words/.
@@ -116,8 +119,8 @@ claims are about calls that return.
 ## What's only tested
 
 - **That a match comes to an end without a panic,** on generated matches whose calls come in any order.
-- **The umpire's words, and the paths of the ball and players,** live and in a replay. Nothing jumps
-  from one shot to the next, even for a tweener, however early or late its word is typed.
+- **The umpire's words, and the paths of the ball and players,** live and in a replay. The ball and
+  players glide into each return, even a tweener, however early or late its word is typed.
 - **The page,** which has to pass the rules the right keys, time, level and pace, and show what they
   answer. Its tests play whole matches, pause, stall, share links, keep a best rally, change the
   settings from a second tab and use a phone's keys with two thumbs. They read back the scoreboard, the
@@ -137,7 +140,7 @@ Everything is under site/src.
 
 | Folder | What's in it |
 |-|-|
-| rules/ | Words, rallies, the clock, the computer and the score, with all of the claims |
+| rules/ | Words, rallies, the clock, the computer and the score, with all of the proofs |
 | scene/ | Where the ball and the players are at an instant, live or in a replay |
 | paint/ | Drawing a scene on the canvas |
 | state/ | The match, the replay, the screen and what's saved |
