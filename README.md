@@ -6,7 +6,8 @@ your opponent has to run, the less time they have to answer.
 
 Pick one of four opponents, and type. The fifth letter hits the ball, Backspace erases, Enter starts
 the next point and Escape pauses. A touch screen gets keys of its own. After the match its best rally
-is replayed, and you can copy a link that replays it for a friend.
+is replayed, and you can copy a link that replays it for a friend. The balls that you miss are kept,
+for you to practice.
 
     stet run --watch    # serves the page, and prints its address
     stet prove          # proves the claims
@@ -34,6 +35,8 @@ It's written in Stet, whose pages are experimental. It has only been tried in Ch
 - A rally that's cut short by quitting, reloading or closing the tab still counts for your best rally,
   with its words so far. Your word counts once it's accepted, and the computer's once it's hit. Such a
   rally scores no point and beats no opponent.
+- A rally is listed newest first, with its shots numbered from the serve. Where a row gives a run, a
+  tweener's does too.
 
 ### Where the brief was open
 
@@ -43,13 +46,53 @@ It's written in Stet, whose pages are experimental. It has only been tried in Ch
 - **The best rally** is the longest, whoever won it, with a tweener counted as three shots. A tie goes
   to the earlier one.
 
+### Practice
+
+These always hold:
+
+- Every ball in the basket can be returned, and practice accepts exactly the words that its match would
+  have.
+- A ball leaves the basket only by being learned, replaced or pushed out, and no word is in it twice.
+- Practice never changes a score, the opponents you've beaten or your best rally.
+
+**The basket.** When your time runs out in a match on a ball that had a legal return, it joins the back
+of the basket at once, with its rally, its opponent and no stars. It replaces any older ball with that
+word. The basket holds 50, and a 51st pushes out the front one.
+
+**A round** feeds the front ten balls, once each and in order, with the pace and hints that were set when
+it began. Each is hit by its own opponent, as it came in the match, and the computer doesn't reply. Each
+result is saved at once.
+
+- A return with no hint showing earns a star. At two the ball is learned, and leaves the basket.
+- A return with the hint showing leaves its stars as they were.
+- Running out of time takes its stars away.
+- A ball that isn't learned goes to the back. One that has no result yet stays as it was.
+- If another tab has removed the ball, or replaced it with a different rally, its result leaves the
+  basket alone.
+
+After each ball its legal returns are listed, by fewest replies, then longest run, then the alphabet.
+
+Where the ticket was open:
+
+- A ball is fed by showing your last shot reach the opponent, or the toss if it was a serve. That takes
+  0.8 seconds, and the clock starts at the hit.
+- The list comes when the ball has gone past its receiver, and Enter works 0.7 seconds later, as after a
+  point. So an Enter that follows a word out of habit doesn't skip it.
+- A ball that another tab has removed or replaced is still fed. It counts as returned or missed, but
+  never as learned. If that tab only changed its stars, or missed the very same rally again, the result
+  goes by the stars that it has now.
+- A saved ball is dropped if it can't be read, if its rally is illegal, isn't yours to return or has no
+  return, or if it has other than no stars or one. Its opponent needn't know its words, since those can
+  change level. Saved balls join in order, so of two with one word the later stays.
+
 ### What's kept
 
-The browser keeps your settings, the opponents you've beaten and your best rally, but a match doesn't
-outlast a reload. So from its first serve until it's won, the browser asks before the page is reloaded,
-closed or left. A phone may not ask. Staying keeps the match, and the time spent on the question counts
-as any other stall does, for a quarter of a second at most. If the question takes the window's focus, as
-Chromium's does, a rally is paused too. "Quit the match" doesn't ask.
+The browser keeps your settings, the opponents you've beaten, your best rally and your basket, but a
+match doesn't outlast a reload. So from its first serve until it's won, the browser asks before the page
+is reloaded, closed or left. A phone may not ask. Staying keeps the match, and the time spent on the
+question counts as any other stall does, for a quarter of a second at most. If the question takes the
+window's focus, as Chromium's does, a rally is paused too. "Quit the match" doesn't ask, and nothing is
+asked in practice.
 
 ### The words
 
