@@ -27,6 +27,13 @@ test "a phone shows the court and all of its own keys, which type and erase" {
   expect text_of(tab, "#headline") == "You hit {served}"
 }
 
+test "a phone's one row of words shows which came first" {
+  (width, height) = each((360, 640), (800, 380))
+  tab = start_match_on_phone(width, height)
+  serve_until_returned(tab)
+  expect text_of(tab, ".shot-number") == "2 | 1"
+}
+
 test "a key counts even if the other thumb is still on the last one" {
   tab = start_match_on_phone(360, 640)
   tab.finger_down("z", 10.0, 10.0, finger: 1)

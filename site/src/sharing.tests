@@ -10,8 +10,19 @@ test "a link replays its rally, and names each hitter and run" {
   wait(6s)
   expect rally_words(tab) == ["shark", "share", "stare", "spare", "pears"]
   expect text_of(tab, ".hitter") == "Friend | Robot | Friend | Robot | Friend"
-  expect text_of(tab, ".note") == "tweener | 3-lane run | 1-lane run | 2-lane run | serve"
+  expect text_of(tab, ".note")
+    == "tweener, 3-lane run | 3-lane run | 1-lane run | 2-lane run | serve"
   expect text_of(tab, ".changed") == "P | E | S | P | T | E"
+}
+
+test "a replay numbers its shots from the serve, and gives a tweener's run" {
+  tab = open_page("/?rally=human-prime-prize-pride-bride-rebid")
+  wait(2400ms)
+  expect text_of(tab, ".shot-number") == "2 | 1"
+  wait(3600ms)
+  expect rally_words(tab) == ["prime", "prize", "pride", "bride", "rebid"]
+  expect text_of(tab, ".shot-number") == "5 | 4 | 3 | 2 | 1"
+  expect text_of(tab, "li:first-child .note") == "tweener, 3-lane run"
 }
 
 test "the copied link is the one that opens the rally" {

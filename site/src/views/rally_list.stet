@@ -1,7 +1,7 @@
 import ../paint/colors { lane_colors }
 import ../rules/rally { Rally }
 
-// The first `shown` words of a rally, with the latest on top.
+// The first `shown` words of a rally, with the latest on top. The serve is shot 1.
 pub view RallyList(title: Str, played: Rally, shown: Int, opponent: Str, person: Str = "You") {
   <section class="rally" aria-label="Rally">
     <h2>{title}</h2>
@@ -9,6 +9,7 @@ pub view RallyList(title: Str, played: Rally, shown: Int, opponent: Str, person:
       for index in reverse 0..shown {
         shot = played.shots[index]
         <li>
+          <span class="shot-number">"{index + 1}"</span>
           <span class="hitter">
             if played.hitter(index) == :human { {person} } else { {opponent} }
           </span>
@@ -23,11 +24,11 @@ pub view RallyList(title: Str, played: Rally, shown: Int, opponent: Str, person:
 }
 
 fn describe_shot(played: Rally, index: Int) -> Text {
+  run = if played.run_for(index) == 0 { "no run" } else { "{played.run_for(index)}-lane run" }
   match played.shots[index].stroke {
     :serve => "serve"
-    :tweener => "tweener"
-    :ordinary if played.run_for(index) == 0 => "no run"
-    :ordinary => "{played.run_for(index)}-lane run"
+    :tweener => "tweener,\n{run}"
+    :ordinary => run
   }
 }
 
