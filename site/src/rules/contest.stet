@@ -1,5 +1,6 @@
 // A whole match, from its first serve to its last point.
 import random { Rng }
+import ./basket { Ball }
 import ./dictionary { Level }
 import ./highlight
 import ./point { Point }
@@ -161,6 +162,23 @@ pub fn Contest.rally_so_far(self) -> read Rally? {
 
   point = try @point()
   if point.rally.server == :computer and point.shots_struck() == 0 { none } else { point.rally }
+}
+
+// The ball for the basket, if the point has ended with the person's time running out.
+pub fn Contest.missed_ball(self) -> Ball? {
+  claim if @phase is :point_over(ended)
+      and ended.rally.receiver() == :human
+      and rulebook.legal_returns(ended.rally.shots).size > 0 {
+    result is some(ball)
+      and ball.rally == ended.rally
+      and ball.opponent == @level
+      and ball.stars == 0
+  } else {
+    result is none
+  }
+
+  :point_over(point) = @phase else return none
+  Ball.of(point.rally, @level)
 }
 
 // Whether it's the person's turn to type a word.

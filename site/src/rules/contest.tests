@@ -1,4 +1,5 @@
 import ./dictionary { all_words }
+import ./helpers { ball_of, rally_of }
 
 fn offered(contest: Contest) -> List<Word> {
   :choosing_serve(offers) = contest.phase else return []
@@ -104,4 +105,22 @@ test "the person's word counts once it's accepted, and the computer's serve once
   expect contest.rally_so_far() is none
   contest.advance(1)
   expect contest.rally_so_far()?.shots.size == 1
+}
+
+test "a ball is missed only when the person's time has run out, and it had a return" {
+  (words, level, is_missed) = each(
+    ("leaks leaps", Level.pro, true),
+    ("mouth month", Level.pro, false),
+    ("basic", Level.rookie, false),
+  )
+
+  var rng = random.new(1)
+  point = Point(rally_of(words), level, :standard, edit rng)
+  var contest = Contest { rng, level, pace: :standard, phase: :playing(point) }
+  while contest.phase is :playing(_) {
+    expect contest.missed_ball() is none
+    contest.advance(100)
+  }
+
+  expect contest.missed_ball() == if is_missed { ball_of(words, opponent: level) } else { none }
 }

@@ -6,6 +6,7 @@ import ../rules/dictionary { Level }
 import ../rules/highlight
 import ../rules/timing { Pace }
 import ../rules/word { Word }
+import ./missed_balls
 import ./profile
 
 // Someone who is still typing as the point ends shouldn't skip its result by accident.
@@ -68,7 +69,11 @@ pub fn advance(elapsed: Size) {
   (was_rallying, shots_before) = (@is_rallying, @shots_so_far)
   if edit @current is some(playing) { playing.advance(elapsed) }
   if @shots_so_far > shots_before { record_rally() }
-  if was_rallying and not @is_rallying { record_win() }
+  if was_rallying and not @is_rallying {
+    record_miss()
+    record_win()
+  }
+
   if edit @fault is some(latest) { latest.age += elapsed }
   if not @accepts_letters { clear_entry() }
 }
@@ -76,6 +81,10 @@ pub fn advance(elapsed: Size) {
 // This is done at each shot, since the rally may never be finished.
 fn record_rally() {
   if @current?.rally_so_far() is some(played) { profile.record_rally(played) }
+}
+
+fn record_miss() {
+  if @current?.missed_ball() is some(missed) { missed_balls.add(missed) }
 }
 
 fn record_win() {
