@@ -29,6 +29,7 @@ pub type Contest {
   claim if @phase is :playing(point) {
     point.level == @level
       and point.pace == @pace
+      and not point.is_practice
       and point.rally.server == @score.server()
       and keeps_to_level(point.rally, @level)
   }

@@ -17,6 +17,8 @@ const unplayable_time = 900
 pub type Point {
   pub readonly level: Level,
   pub readonly pace: Pace,
+  // In practice, the computer lets the person's return go by.
+  pub readonly is_practice: Bool,
   pub readonly rally: Rally,
   pub readonly flight: Flight,
   // The flight that the person last cut short by answering.
@@ -26,7 +28,10 @@ pub type Point {
     @rally.receiver() == :computer and @level.knows(reply) and @rally.is_legal(reply)
   }
   claim is_flight_of(@flight, @rally, @pace)
-  claim if @rally.receiver() == :computer { is_computers_answer(@flight, @rally, @level) }
+  claim if @rally.receiver() == :computer and not @is_practice {
+    is_computers_answer(@flight, @rally, @level)
+  }
+  claim if @is_practice { @flight.computer_reply is none }
   claim @flight.age >= 0 and 0 <= @flight.windup <= 800
   // The computer never loses a point with a word in hand.
   claim if @flight.computer_reply is not none { not @flight.has_arrived() }
@@ -60,19 +65,35 @@ pub fn Flight.overtime(self) -> Int { max(@elapsed() - @time_limit, 0) }
 
 pub fn Flight.share_used(self) -> F64 { 1.0 - F64(@time_left()) / F64(@time_limit) }
 
-fn launch(rally: Rally, level: Level, pace: Pace, windup: Int, edit rng: Rng) -> Flight {
+fn launch(
+  rally: Rally,
+  level: Level,
+  pace: Pace,
+  is_practice: Bool,
+  windup: Int,
+  edit rng: Rng,
+) -> Flight {
   claim if result.computer_reply is some(reply) {
     rally.receiver() == :computer and level.knows(reply) and rally.is_legal(reply)
   }
 
   claim is_flight_of(result, rally, pace) and result.windup == windup and result.age == 0
-  claim if rally.receiver() == :computer { is_computers_answer(result, rally, level) }
+  claim if rally.receiver() == :computer and not is_practice {
+    is_computers_answer(result, rally, level)
+  }
+
+  claim if is_practice { result.computer_reply is none }
 
   returns = rally.legal_returns()
   is_to_human = rally.receiver() == :human
   time = if is_to_human { human_time(rally.run(), pace) } else { computer_time(rally.run()) }
   time_limit = if returns.is_empty() { unplayable_time } else { time }
-  thoughts: List<Thought> = if is_to_human { [] } else { computer.think(rally, level, edit rng) }
+  thoughts: List<Thought> = if is_to_human or is_practice {
+    []
+  } else {
+    computer.think(rally, level, edit rng)
+  }
+
   computer_reply = computer.choose_return(rally, thoughts, time_limit)
   Flight {
     returns,
@@ -86,10 +107,19 @@ fn launch(rally: Rally, level: Level, pace: Pace, windup: Int, edit rng: Rng) ->
 
 pub fn Point.new(take serve: Rally, level: Level, pace: Pace, edit rng: Rng) -> Point {
   claim identical(result.rally, old serve) and result.level == level and result.pace == pace
-  claim result.flight.age == 0
+  claim result.flight.age == 0 and not result.is_practice
 
-  flight = launch(serve, level, pace, toss_time, edit rng)
-  Point { level, pace, rally: serve, flight }
+  flight = launch(serve, level, pace, false, toss_time, edit rng)
+  Point { level, pace, is_practice: false, rally: serve, flight }
+}
+
+// A point for practice, which takes up a rally just before its last shot is hit.
+pub fn Point.feed(take rally: Rally, level: Level, pace: Pace, edit rng: Rng) -> Point {
+  claim identical(result.rally, old rally) and result.level == level and result.pace == pace
+  claim result.flight.age == 0 and result.is_practice
+
+  flight = launch(rally, level, pace, true, toss_time, edit rng)
+  Point { level, pace, is_practice: true, rally, flight }
 }
 
 // When a point is over, whoever hit the last shot has won it.
@@ -121,7 +151,7 @@ pub fn Point.answer(edit self, reply: Word, edit rng: Rng) {
 
   if not @awaits_human() { return }
   @rally.play(reply)
-  next = launch(@rally, @level, @pace, swing_time, edit rng)
+  next = launch(@rally, @level, @pace, @is_practice, swing_time, edit rng)
   @answered_flight = replace(edit @flight, next)
 }
 
@@ -140,7 +170,7 @@ pub fn Point.advance(edit self, time: Size, edit rng: Rng) {
   if @flight.time_left() > 0 { return }
   reply = @flight.computer_reply.take() else return
   @rally.play(reply) catch _ { panic("the computer only chooses legal returns") }
-  @flight = launch(@rally, @level, @pace, 0, edit rng)
+  @flight = launch(@rally, @level, @pace, @is_practice, 0, edit rng)
 }
 
 fn clock_is_full() -> never { panic("a ball has been in flight for millions of years") }
@@ -198,16 +228,18 @@ pub spec fn Point.follows_wait(self, earlier: Point, time: Size) -> Bool {
   @flight.age == flight.age + time
     and identical(@flight, Flight { ..flight, age: @flight.age })
     and identical(@rally, earlier.rally)
-    and @level == earlier.level
-    and @pace == earlier.pace
+    and @has_settings_of(earlier)
 }
 
 spec fn Point.follows_shot(self, earlier: Point, reply: Word) -> Bool {
   @rally.shots == earlier.rally.shots + [rulebook.shot_for(earlier.rally.shots, reply)]
     and @rally.server == earlier.rally.server
     and @flight.age == 0
-    and @level == earlier.level
-    and @pace == earlier.pace
+    and @has_settings_of(earlier)
+}
+
+spec fn Point.has_settings_of(self, other: Point) -> Bool {
+  @level == other.level and @pace == other.pace and @is_practice == other.is_practice
 }
 
 // This compares the clocks of any two points, and not just the table of times.
@@ -225,7 +257,7 @@ pub proof fn person_has_time_to_type(point: Point, reply: Word) {
 // With time for its slowest word, the computer needs no luck. It can't miss a ball that it knows a
 // return of, or pass over a tougher one.
 pub proof fn unhurried_computer_plays_its_best(point: Point, known: Word) {
-  require point.rally.receiver() == :computer
+  require point.rally.receiver() == :computer and not point.is_practice
   require point.flight.time_limit >= computer.slowest_recall(point.level)
   require point.rally.is_legal(known) and point.level.knows(known)
   claim point.flight.computer_reply is some(reply)

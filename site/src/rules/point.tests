@@ -66,3 +66,13 @@ test "a word typed in the last millisecond is played" {
   point.answer("pears", edit rng)
   expect point.rally.ball().word == "pears" and not point.is_over()
 }
+
+test "in practice the computer lets a return go by, though it knows a reply" {
+  var rng = random.new(1)
+  var point = Point.feed(rally_of("leaks leaps"), :legend, :standard, edit rng)
+  point.advance(toss_time, edit rng)
+  expect point.flight.time_left() == 17_000
+  point.answer("leads", edit rng)
+  point.advance(swing_time + 2_500, edit rng)
+  expect point.is_over() and point.rally.ball().word == "leads"
+}

@@ -12,10 +12,12 @@ const rush_time = 330.0
 pub fn scene_of(phase: Phase) -> Scene {
   match phase {
     :choosing_serve(_) => scene.toss(:human, 0.0)
-    :playing(point) | :point_over(point) => {
-      if point.flight.is_struck() { in_flight(point) } else { in_windup(point) }
-    }
+    :playing(point) | :point_over(point) => scene_of_point(point)
   }
+}
+
+pub fn scene_of_point(point: Point) -> Scene {
+  if point.flight.is_struck() { in_flight(point) } else { in_windup(point) }
 }
 
 fn in_flight(point: Point) -> Scene {
@@ -40,12 +42,15 @@ fn in_flight(point: Point) -> Scene {
 // A word has been chosen but not yet hit, so the ball is being tossed or is hurrying to the racket.
 fn in_windup(point: Point) -> Scene {
   share = F64(point.flight.age) / F64(point.flight.windup)
-  answered = point.answered_flight else return scene.toss(point.rally.server, share)
+  if point.rally.shots.size == 1 { return scene.toss(point.rally.server, share) }
+
+  // A ball that's fed for practice answers no flight, so the shot before it is shown from its hit.
+  answered = point.answered_flight
   hurry = ease(share, 0.0, 1.0)
   instant = Instant {
     index: point.rally.shots.size - 2,
-    progress: blend(slowed_progress(answered), 1.0, share),
-    since_hit: F64(answered.elapsed() + point.flight.age),
+    progress: blend(answered.map(slowed_progress) else 0.0, 1.0, share),
+    since_hit: F64((answered?.elapsed() else 0) + point.flight.age),
     tweener_intent: if point.rally.ball().stroke == :tweener { hurry } else { 0.0 },
     hurry,
   }

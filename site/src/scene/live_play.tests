@@ -99,3 +99,37 @@ test "nothing jumps in any live point" (opening: u8, server: Side, wait: u16, se
   set_time_limit(120s)
   _ = watch_point(openings[Int(opening) % openings.size], server, wait, seed)
 }
+
+test "a practice ball glides to where it was hit from, and then comes just as it did in the match" {
+  set_time_limit(120s)
+  rally = each(
+    rally_of("prime prize pride bride"),
+    rally_of("shark share stare spare pears", server: :computer),
+    rally_of("shark share stare spare pears bears"),
+  )
+
+  var rng = random.new(1)
+  var fed = Point.feed(rally, :rookie, :standard, edit rng)
+  for _ in 0..toss_time {
+    before = scene_of_point(fed)
+    expect before.shots_struck == rally.shots.size - 1
+    fed.advance(1, edit rng)
+    expect_glide(before, scene_of_point(fed))
+  }
+
+  var played = Point(rally, :rookie, :standard, edit rng)
+  played.advance(toss_time, edit rng)
+  expect scene_of_point(fed) == scene_of(:playing(played))
+}
+
+test "a serve is tossed and hit in practice just as in a match" {
+  var rng = random.new(1)
+  serve = rally_of("mouth", server: :computer)
+  var fed = Point.feed(serve, :rookie, :standard, edit rng)
+  var played = Point(serve, :rookie, :standard, edit rng)
+  for _ in 0..20 {
+    expect scene_of_point(fed) == scene_of(:playing(played))
+    fed.advance(50, edit rng)
+    played.advance(50, edit rng)
+  }
+}
