@@ -30,7 +30,7 @@ pub live entry = current_entry()
 
 fn current_entry() -> Entry? {
   if not session.accepts_letters { return none }
-  turn = (try session.current).point().map(point => turn_of(point, profile.wants_hints))
+  turn = session.point.map(point => turn_of(point, profile.wants_hints))
   if session.fault is some(fault) and fault.age < refusal_time and session.typed.is_empty() {
     return Entry { typed: fault.attempt, since_refused: F64(fault.age), turn }
   }

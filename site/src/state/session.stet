@@ -4,6 +4,7 @@ import ../rules/commentary
 import ../rules/contest { Contest }
 import ../rules/dictionary { Level }
 import ../rules/highlight
+import ../rules/point { Point }
 import ../rules/timing { Pace }
 import ../rules/word { Word }
 import ./missed_balls
@@ -20,12 +21,15 @@ pub var is_paused = false
 pub var typed = ""
 pub var fault: Fault? = none
 
-live is_rallying = @current?.phase is some(:playing(_))
+// The point that's being played, or that has just ended.
+pub live point: Point? = @current?.point()
+
+live is_rallying = @point is some(played) and not played.is_over()
 live shots_so_far = @current?.rally_so_far()?.shots.size else 0
 pub live accepts_letters = @current?.awaits_human() else false
 
 pub live may_leave_point =
-  @current?.phase is some(:point_over(point)) and point.flight.overtime() >= time_before_next_point
+  @point is some(ended) and ended.flight.overtime() >= time_before_next_point
 
 pub live is_match_over = @current?.score.winner() is not none
 
