@@ -56,6 +56,12 @@ button.primary { background: var(--ball); color: var(--ink); font-weight: 800 }
 .buttons { display: flex; gap: 0.4rem }
 .buttons > button { flex: 1 1 auto; min-height: 2.6rem }
 
+.figures { display: grid; grid-template-columns: repeat(3, 1fr); gap: 0.4rem; margin: 0 }
+.figures > div { display: block; padding: 0.6rem 0.7rem; border-radius: 8px; background: var(--panel) }
+.figures dt { font-size: 0.8rem }
+.figures :is(dt, dd) { margin: 0; color: var(--muted-foreground) }
+.figures strong { color: var(--chalk); font-size: 1.5rem }
+
 dialog { --popover: var(--panel); --card: var(--panel); --background: var(--panel) }
 dialog::backdrop { backdrop-filter: blur(18px) }
 

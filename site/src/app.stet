@@ -1,9 +1,11 @@
 import widgets/toasts
 import ./state/navigation
+import ./state/practice
 import ./state/projector
 import ./state/session
 import ./views/lobby { Lobby }
 import ./views/match_screen { MatchScreen }
+import ./views/practice_screen { PracticeScreen, RoundResults }
 import ./views/replay { ReplayScreen }
 import ./views/results { Results }
 import ./views/speakers { BrowserSpeakers, Speakers }
@@ -54,8 +56,14 @@ view Page() {
     <Stage/>
     match navigation.screen {
       :lobby => <Lobby/>
-      :court => if session.current is some(current) { <MatchScreen current={current}/> }
+      :court => {
+        if session.current is some(current) { <MatchScreen current={current}/> }
+        if practice.current is some(current) { <PracticeScreen current={current}/> }
+      }
       :results => if session.current is some(finished) { <Results finished={finished}/> }
+      :round_results => if practice.current is some(finished) {
+        <RoundResults finished={finished}/>
+      }
       :personal_best => <ReplayScreen title="Your best rally" person="You"/>
       :shared_rally => <ReplayScreen title="A friend's rally" person="Friend"/>
     }

@@ -3,6 +3,7 @@ import ./helpers {
   changed_lanes, let_time_run_out, open_page, ordinary_returns, rally_words, serve, start_match,
   text_of, type_word, wait_for_turn,
 }
+import ./practice_helpers { start_round, stored_balls }
 
 with test_tabs
 
@@ -89,10 +90,10 @@ test "someone who never returns the ball loses both games" {
   tab.click(css("button", showing: "Lexi"))
   tab.click("Quick")
   tab.click("Play Lexi")
-  var calls = List<Text>()
+  var calls = List<Text>(), missed = List<Text>()
   for number in 0..8 {
     expect tab.name_of(css(".serving")) == if number < 4 { "You to serve" } else { "Lexi to serve" }
-    _ = play_point(tab, false)
+    missed.push(play_point(tab, false).last() else panic("no word was listed"))
     calls.push("{text_of(tab, "#headline")}, {text_of(tab, "#stakes")}")
     tab.press("enter")
   }
@@ -102,6 +103,19 @@ test "someone who never returns the ball loses both games" {
   expect calls[2..4] == ["Point to Lexi, Break point", "Game to Lexi, First to 2 games"]
   expect calls[6] == "Point to Lexi, Match point"
   expect text_of(tab, "h1").lower_ascii() == "lexi wins 2–0"
-  tab.click("Change opponent")
+
+  // Every ball was missed, down to the match point.
+  expect stored_balls(tab).map(ball => Text(ball.word())) == missed
+  expect stored_balls(tab).all(ball => ball.opponent == :legend)
+  expect tab.is_visible("Practice: 8 balls")
+  if each(false, true) {
+    start_round(tab)
+    expect text_of(tab, "#ball-number") == "Ball 1 of 8" and rally_words(tab).last() == missed[0]
+    tab.click("Pause")
+    tab.click("Quit practice")
+  } else {
+    tab.click("Change opponent")
+  }
+
   expect tab.is_visible("Play Lexi") and tab.count(css(".trophy")) == 0
 }

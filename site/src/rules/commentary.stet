@@ -1,8 +1,10 @@
 // What the page says about the state of play.
+import ./basket { stars_to_learn }
 import ./contest { Contest }
 import ./dictionary { Level }
 import ./point { Point }
 import ./rally { Refusal, Side }
+import ./round { Round }
 import ./score { Score }
 import ./word { Word, is_anagram }
 
@@ -30,6 +32,22 @@ pub fn describe(contest: Contest) -> Call {
   }
 }
 
+// `stars` are those that the ball's outcome left it with, or none if it had left the basket.
+pub fn describe_practice(round: Round, stars: Int?) -> Call {
+  outcome = round.outcome() else return describe_play(round.point, opponent_name(round.point.level))
+  ball = round.ball().word().upper_ascii()
+  headline = round.reply().map(reply => "You hit {reply.upper_ascii()}") else "Out of time"
+  detail = match outcome {
+    _ if stars is none => "Another tab has taken out this ball, so the basket stays as it is."
+    :unaided if stars == stars_to_learn => "That's its second star, so {ball} is learned!"
+    :unaided => "That earns a star. One more, and {ball} is learned."
+    :hinted => "The hint was showing, so its stars stay as they were."
+    :missed => "{ball} goes to the back of the basket, with no stars."
+  }
+
+  Call(headline, detail)
+}
+
 fn describe_play(point: Point, opponent: Str) -> Call {
   ball = point.rally.ball().word.upper_ascii()
   run = point.rally.run()
@@ -44,7 +62,11 @@ fn describe_play(point: Point, opponent: Str) -> Call {
     return Call("You hit {ball}", detail)
   }
 
-  if not point.flight.is_struck() { return Call("{opponent} serves", "Get ready.") }
+  if not point.flight.is_struck() {
+    action = if point.rally.shots.size == 1 { "serves" } else { "winds up" }
+    return Call("{opponent} {action}", "Get ready.")
+  }
+
   if point.flight.returns.is_empty() { return Call("{opponent} hits {ball}", "It's out of reach!") }
   if point.flight.is_stranding { return Call("Stranded by {ball}!", advise_stranded(point)) }
   detail = if run == 0 { "It's coming straight at you." } else { "You have {lanes} to run." }

@@ -1,18 +1,30 @@
 // The basket, as the browser remembers it. It's apart from the profile, so that neither can be lost
 // to damage in the other, or to a tab that still has a page from before there were baskets.
 import storage
-import ../rules/basket { Ball }
+import ../rules/basket { Ball, Basket, Outcome }
+import ../rules/rally { Rally }
 import ../rules/saved_basket { SavedBasket }
 
 live saved = storage.slot("basket", SavedBasket {})
 
-pub live balls = saved_basket.parse(@saved.value).balls
+pub live kept = saved_basket.parse(@saved.value)
 
-// Another tab may have just changed the basket, so this starts from what's saved.
+// A tab that was frozen may not have heard what another did.
+pub fn read_again() { @saved.read_again() }
+
 pub fn add(missed: Ball) {
-  @saved.change(it => {
-    var newest = saved_basket.parse(it)
-    newest.add(missed)
-    it = saved_basket.write(newest)
-  })
+  @saved.change(it => change(edit it, newest => newest.add(missed)))
+}
+
+// Gives the stars that the ball has now, or none if it's no longer in the basket.
+pub fn record(practiced: Rally, outcome: Outcome) -> Int? {
+  @saved.change(it => change(edit it, newest => newest.record(practiced, outcome)))
+}
+
+// Another tab may have just changed the basket, so a change starts from what's saved.
+fn change<R: Owned>(edit written: SavedBasket, make_change: fn(edit Basket) -> R) -> R {
+  var newest = saved_basket.parse(written)
+  answer = make_change(edit newest)
+  written = saved_basket.write(newest)
+  answer
 }

@@ -2,11 +2,12 @@
 import router
 import widgets/toasts
 import ../rules/highlight
+import ./practice
 import ./profile
 import ./projector
 import ./session
 
-pub type Screen = lobby | court | results | personal_best | shared_rally
+pub type Screen = lobby | court | results | round_results | personal_best | shared_rally
 
 pub var screen = Screen.lobby
 
@@ -29,9 +30,21 @@ pub fn start_rematch() {
   @screen = :court
 }
 
+// Another tab may have just emptied the basket.
+pub fn start_practice() {
+  if session.start_practice() { @screen = :court } else { show_lobby() }
+}
+
 pub fn leave_point() {
   if not session.may_leave_point { return }
-  if session.is_match_over { show_results() } else { session.start_next_point() }
+  if session.is_match_over { return show_results() }
+  if practice.current?.is_on_last_ball() == true { return show_round_results() }
+  session.start_next_point()
+}
+
+fn show_round_results() {
+  projector.show(projector.exhibition())
+  @screen = :round_results
 }
 
 fn show_results() {

@@ -1,7 +1,9 @@
-// What the court shows, which is the match while it's being played, and otherwise a replay.
+// What the court shows, which is a match or a round while it's being played, and otherwise a
+// replay.
 import ../scene/entry { Entry, turn_of }
 import ../scene/live_play
 import ./navigation
+import ./practice
 import ./profile
 import ./projector
 import ./session
@@ -11,10 +13,12 @@ const refusal_time = 500
 
 const cheer_time = 2_200.0
 
-pub live level = session.current?.level else profile.level
+pub live level = session.current?.level else session.point?.level else profile.level
 
 pub live scene = if navigation.screen == :court and session.current is some(current) {
   live_play.scene_of(current.phase)
+} else if navigation.screen == :court and session.point is some(fed) {
+  live_play.scene_of_point(fed)
 } else {
   projector.scene
 }
@@ -30,7 +34,8 @@ pub live entry = current_entry()
 
 fn current_entry() -> Entry? {
   if not session.accepts_letters { return none }
-  turn = session.point.map(point => turn_of(point, profile.wants_hints))
+  wants_hints = practice.current?.wants_hints else profile.wants_hints
+  turn = session.point.map(point => turn_of(point, wants_hints))
   if session.fault is some(fault) and fault.age < refusal_time and session.typed.is_empty() {
     return Entry { typed: fault.attempt, since_refused: F64(fault.age), turn }
   }

@@ -1,4 +1,4 @@
-// The match that's being played, and the word that's being typed.
+// The match that's being played, and the typing and pausing that it shares with practice.
 import router
 import ../rules/commentary
 import ../rules/contest { Contest }
@@ -8,6 +8,7 @@ import ../rules/point { Point }
 import ../rules/timing { Pace }
 import ../rules/word { Word }
 import ./missed_balls
+import ./practice
 import ./profile
 
 // Someone who is still typing as the point ends shouldn't skip its result by accident.
@@ -22,11 +23,11 @@ pub var typed = ""
 pub var fault: Fault? = none
 
 // The point that's being played, or that has just ended.
-pub live point: Point? = @current?.point()
+pub live point: Point? = @current?.point() else practice.current?.point
 
 live is_rallying = @point is some(played) and not played.is_over()
 live shots_so_far = @current?.rally_so_far()?.shots.size else 0
-pub live accepts_letters = @current?.awaits_human() else false
+pub live accepts_letters = @current?.awaits_human() else @point?.awaits_human() else false
 
 pub live may_leave_point =
   @point is some(ended) and ended.flight.overtime() >= time_before_next_point
@@ -39,13 +40,24 @@ tested claim if @current?.point() is some(point)
   not highlight.beats(point.rally, profile.best_rally)
 }
 
+// A score, a win and a record all come from a match, so practice can't change them.
+tested claim @current is none or practice.current is none
+
 pub fn start(level: Level, pace: Pace) {
   @current = Contest(level, pace, Random.below(1 << 48))
   clear_entry()
 }
 
+// Returns false if there's nothing to practice.
+pub fn start_practice() -> Bool {
+  end()
+  clear_entry()
+  practice.start()
+}
+
 pub fn end() {
   @current = none
+  practice.end()
   @is_paused = false
 }
 
@@ -72,6 +84,7 @@ pub fn advance(elapsed: Size) {
   if @is_paused { return }
   (was_rallying, shots_before) = (@is_rallying, @shots_so_far)
   if edit @current is some(playing) { playing.advance(elapsed) }
+  practice.advance(elapsed)
   if @shots_so_far > shots_before { record_rally() }
   if was_rallying and not @is_rallying {
     record_miss()
@@ -98,6 +111,7 @@ fn record_win() {
 
 pub fn start_next_point() {
   if edit @current is some(playing) { playing.start_next_point() }
+  practice.feed_next()
 }
 
 // The fifth letter plays the word, since every moment counts.
@@ -121,14 +135,17 @@ pub fn play(attempt: Word) {
 
 // Gives the reason, if the word is refused.
 fn try_playing(attempt: Word) -> Text? {
-  edit playing = @current else return none
-  if playing.phase is :choosing_serve(_) {
+  if edit @current is some(playing) and playing.phase is :choosing_serve(_) {
     if playing.serve(attempt) { return none }
     return "{attempt.upper_ascii()} isn't one of your three serves."
   }
 
-  playing.answer(attempt) catch refusal { return commentary.explain_refusal(refusal, attempt) }
+  answer(attempt) catch refusal { return commentary.explain_refusal(refusal, attempt) }
   none
+}
+
+fn answer(attempt: Word) {
+  if edit @current is some(playing) { playing.answer(attempt) } else { practice.answer(attempt) }
 }
 
 fn clear_entry() {

@@ -7,6 +7,7 @@ import ../rules/word { lane_count }
 import ../state/navigation
 import ../state/profile
 import ./help { HowToPlay, WordBook }
+import ./practice_screen { PracticeButton }
 import ./rally_list { Example }
 
 pub view Lobby() {
@@ -32,6 +33,7 @@ pub view Lobby() {
       "Play {opponent_name(profile.level)}"
     </button>
     <footer>
+      <PracticeButton/>
       if profile.best_rally is some(best) {
         <button on.click={navigation.show_personal_best()}>
           <Icon name={icons.play}/>

@@ -4,6 +4,7 @@ import ../rules/contest { Contest }
 import ../rules/score { Tally }
 import ../rules/statistics { Statistics }
 import ../state/navigation
+import ./practice_screen { PracticeButton }
 import ./replay { ReplayBadge, ReplayedWords }
 
 pub view Results(finished: Contest) {
@@ -12,7 +13,7 @@ pub view Results(finished: Contest) {
   <ReplayBadge/>
   <aside class="panel">
     <h1 class="banner">{verdict(finished)}</h1>
-    <dl>
+    <dl class="figures">
       <Figure label="Points won" tally={@totals.points}/>
       <Figure label="Lanes run" tally={@totals.lanes_run}/>
       <Figure label="Tweeners" tally={@totals.tweeners}/>
@@ -22,6 +23,7 @@ pub view Results(finished: Contest) {
       <button class="primary" on.click={navigation.start_rematch()}>"Rematch"</button>
       <button on.click={navigation.show_lobby()}>"Change opponent"</button>
     </div>
+    <PracticeButton/>
     <ReplayedWords opponent={opponent_name(finished.level)}/>
   </aside>
 }

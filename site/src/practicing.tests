@@ -1,0 +1,128 @@
+import test_tabs { css, wait }
+import ./helpers {
+  let_time_run_out, lit_lanes, open_page, quit, rally_words, text_of, type_word, wait_for_turn,
+}
+import ./practice_helpers {
+  draw_ball, offers_practice, open_with_balls, return_ball, stars_shown, start_round, stored_balls,
+}
+import ./rules/basket { Stars }
+import ./rules/helpers as samples { ball_of, served_balls }
+
+with test_tabs
+
+test "a ball that's missed in a match is fed again, and returning it sets no record" {
+  set_time_limit(120s)
+  tab = open_page()
+  expect not offers_practice(tab)
+  tab.click("Play Pip")
+  ball = draw_ball(tab)
+  in_match = (rally_words(tab), text_of(tab, "#headline, #detail, [role=timer]"))
+  let_time_run_out(tab)
+  if each(true, false) { quit(tab) } else { tab.reload() }
+  expect tab.is_visible("Practice: 1 ball")
+
+  profile = tab.stored(:local, "profile")
+  start_round(tab)
+  expect (rally_words(tab), text_of(tab, "#headline, #detail, [role=timer]")) == in_match
+  return_ball(tab, ball.rally.legal_returns()[0])
+  expect rally_words(tab).size == 3
+  tab.press("enter")
+  tab.click("Back to the lobby")
+  expect tab.is_visible("Your best rally: 2 shots") and tab.stored(:local, "profile") == profile
+}
+
+test "LEAPS comes down lane 4 with LEAKS used up, and a quick return earns a star at once" {
+  set_time_limit(120s)
+  (pace, time) = each(("Standard", "17 s"), ("Relaxed", "34 s"))
+  tab = open_with_balls([ball_of("leaks leaps")])
+  tab.click(css("button", showing: "Lexi"))
+  tab.click(pace)
+  start_round(tab)
+  expect text_of(tab, "#ball-number, .progress strong") == "Ball 1 of 1 | Pip"
+  expect text_of(tab, "[role=timer]") == time and stars_shown(tab) == 0
+  type_word(tab, "leaks")
+  expect text_of(tab, "#detail") == "LEAKS has been played in this rally."
+  type_word(tab, "peals")
+  expect text_of(tab, "#detail") == "PEALS is an anagram, and you aren't stranded."
+  wait(3s)
+
+  // This is between the typed letters and the player.
+  expect lit_lanes(tab, 0.69) == [3]
+
+  type_word(tab, "leads")
+  expect stored_balls(tab) == [ball_of("leaks leaps", stars: 1)] and stars_shown(tab) == 1
+  wait(5s)
+  expect rally_words(tab) == ["leaks", "leaps", "leads"]
+  expect text_of(tab, "#detail") == "That earns a star. One more, and LEAPS is learned."
+  tab.click("End the round")
+  expect text_of(tab, ".figures > div") == "Returned 1 | Missed 0 | Learned 0"
+
+  tab.click("Another round")
+  expect wait_for_turn(tab) and stars_shown(tab) == 1
+  expect rally_words(tab) == ["leaks", "leaps"] and text_of(tab, "[role=timer]") == time
+}
+
+test "BRIDE strands the person again, so that REBID is a tweener" {
+  tab = open_with_balls([ball_of("prime prize pride bride", opponent: :pro)])
+  tab.click("Practice: 1 ball")
+  type_word(tab, "bribe")
+  expect text_of(tab, "#headline") == "Serif winds up" and wait_for_turn(tab)
+  expect text_of(tab, "#headline, [role=timer]") == "Stranded by BRIDE! | 11 s"
+  expect text_of(tab, "#detail").starts_with("You have 3 lanes to run.")
+  type_word(tab, "pride")
+  expect text_of(tab, "#detail") == "PRIDE has been played in this rally."
+  return_ball(tab, "rebid")
+  expect text_of(tab, ".rally li:first-child :is(.shot-number, .note)") == "5 | tweener, 3-lane run"
+  expect text_of(tab, ".hitter") == "You | Serif | You | Serif | You"
+}
+
+test "a second star needs a return with no hint showing, and a miss loses the first" {
+  set_time_limit(180s)
+  (time, wants_hints, stars, figures) = each(
+    (9s, true, 1, "1 | 0 | 0"),
+    (18s, true, 0, "0 | 1 | 0"),
+    (8s, true, 2, "1 | 0 | 1"),
+    (16s, false, 2, "1 | 0 | 1"),
+  )
+
+  tab = open_with_balls([ball_of("leaks leaps", stars: 1)])
+  if not wants_hints { tab.click("A hint when half my time is gone") }
+  start_round(tab)
+  wait(time)
+  expect text_of(tab, "#detail").starts_with("Coach") == (stars == 1)
+  return_ball(tab, "leads")
+  expect stars_shown(tab) == stars
+  left = Stars.of(stars).map(kept => ball_of("leaks leaps", stars: kept))
+  expect stored_balls(tab).first() == left
+
+  // One press too many doesn't skip the figures.
+  for _ in 0..2 { tab.press("enter") }
+  expect text_of(tab, "dd") == figures and offers_practice(tab) == (stars < 2)
+  tab.click("Back to the lobby")
+  expect offers_practice(tab) == (stars < 2)
+}
+
+test "a round that's left keeps its results so far, and nothing is asked" {
+  set_time_limit(120s)
+  balls = served_balls(12)
+  tab = open_with_balls(balls)
+  expect tab.is_visible("Practice: 12 balls")
+  start_round(tab)
+  expect text_of(tab, "#ball-number") == "Ball 1 of 10"
+  return_ball(tab, balls[0].rally.legal_returns()[0])
+  tab.press("enter")
+  expect wait_for_turn(tab) and text_of(tab, "#ball-number") == "Ball 2 of 10"
+  expect stars_shown(tab) == 0
+  let_time_run_out(tab)
+  tab.click("Next ball")
+  expect wait_for_turn(tab) and rally_words(tab) == [balls[2].word()]
+  if each(true, false) {
+    tab.reload()
+  } else {
+    tab.press("escape")
+    tab.click("Quit practice")
+  }
+
+  expect tab.browser_messages() == [] and tab.is_visible("Practice: 12 balls")
+  expect stored_balls(tab) == balls[2..] + [ball_of(balls[0].word(), stars: 1)] + balls[1..2]
+}
