@@ -1,14 +1,23 @@
 import test_tabs { BrowserTab, css, open_blank_tab, wait }
-import ./helpers { let_time_run_out, rally_words, serve_until_returned, text_of, type_word }
+import ./helpers {
+  let_time_run_out, rally_words, serve_until_returned, text_of, type_word, wait_for_turn,
+}
+import ./practice_helpers { store_balls }
+import ./rules/helpers as samples { ball_of }
 
 with test_tabs
 
-fn start_match_on_phone(width: Int, height: Int) -> BrowserTab {
+fn open_on_phone(width: Int, height: Int) -> BrowserTab {
   tab = open_blank_tab()
   tab.add_touch_screen()
   tab.resize(width, height)
   tab.visit("/")
   tab.set_frame_rate(5)
+  tab
+}
+
+fn start_match_on_phone(width: Int, height: Int) -> BrowserTab {
+  tab = open_on_phone(width, height)
   tab.tap("Play Pip")
   tab
 }
@@ -112,4 +121,26 @@ fn everything_fits(tab: BrowserTab, height: Int) -> Bool {
     and parts.all(part => part.y + part.height <= F64(height))
     and not tab.overflows_horizontally(css("html, .call-bar"))
     and tab.bounding_box(css("#action")).height >= F64(height) / 3.0
+}
+
+test "a phone's keys return a practice ball, and all of a long list can be scrolled to" {
+  set_time_limit(120s)
+  (width, height) = each((320, 568), (568, 320), (810, 1080))
+  tab = open_on_phone(width, height)
+  store_balls(tab, [ball_of("baked bakes bates mates")])
+  tab.tap("Practice: 1 ball")
+  expect wait_for_turn(tab) and everything_fits(tab, height)
+  for letter in "steam".chars { tab.tap("{letter}") }
+  wait(4s)
+  expect everything_fits(tab, height) and tab.count(css(".returns tbody tr")) == 27
+  expect not tab.overflows_horizontally(css(".returns, .returns > div"))
+
+  tab.scroll_by(css(".returns > div:last-child"), 0.0, 2_000.0)
+  wait(1s)
+  list = tab.bounding_box(css(".returns"))
+  last = tab.bounding_box(css("tr", text: "MALES 3 0 22"))
+  expect list.y <= last.y and last.y + last.height <= list.y + list.height
+  expect list.y + list.height <= tab.bounding_box(css(".call-bar")).y + 1.0
+  tab.tap("End the round")
+  expect text_of(tab, "dd") == "1 | 0 | 0"
 }

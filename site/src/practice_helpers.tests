@@ -50,5 +50,7 @@ pub fn stars_shown(tab: BrowserTab) -> Int {
 }
 
 pub fn offers_practice(tab: BrowserTab) -> Bool {
-  tab.count(css("button"), showing: "Practice:") + tab.count(css("button"), showing: "Another round") > 0
+  tab.count(css("button"), showing: "Practice:")
+      + tab.count(css("button"), showing: "Another round")
+    > 0
 }

@@ -54,6 +54,8 @@ test "LEAPS comes down lane 4 with LEAKS used up, and a quick return earns a sta
   wait(5s)
   expect rally_words(tab) == ["leaks", "leaps", "leads"]
   expect text_of(tab, "#detail") == "That earns a star. One more, and LEAPS is learned."
+  expect text_of(tab, ".returns tbody tr")
+    == "LEAPT 5 2 2 | NEAPS 1 2 3 | LEAFS 4 1 4 | REAPS 1 2 5 | HEAPS 1 2 8 | LEADS yours 4 1 8 | LEANS 4 1 9"
   tab.click("End the round")
   expect text_of(tab, ".figures > div") == "Returned 1 | Missed 0 | Learned 0"
 
@@ -74,6 +76,26 @@ test "BRIDE strands the person again, so that REBID is a tweener" {
   return_ball(tab, "rebid")
   expect text_of(tab, ".rally li:first-child :is(.shot-number, .note)") == "5 | tweener, 3-lane run"
   expect text_of(tab, ".hitter") == "You | Serif | You | Serif | You"
+  expect text_of(tab, ".returns th") == "Word | Lane | Run | Replies"
+  expect text_of(tab, ".returns tbody tr")
+    == "REBID yours tweener 1 3 2 | BRIBE 4 0 2 | BRINE 4 0 5"
+}
+
+test "each ball gets its own list once it has gone by, and only then does Enter move on" {
+  set_time_limit(120s)
+  tab = open_with_balls([ball_of("leaks leaps"), ball_of("mouth")])
+  start_round(tab)
+  type_word(tab, "leads")
+  tab.press("enter")
+  wait(4s)
+  expect text_of(tab, "#ball-number, .returns h2") == "Ball 1 of 2 | 7 returns of LEAPS"
+  if each(false, true) { tab.click(css("td", text: "LEAPT")) }
+  tab.press("enter")
+  expect text_of(tab, "#headline") == "Pip serves" and wait_for_turn(tab)
+  expect text_of(tab, "[role=timer]") == "20 s" and tab.count(css(".returns")) == 0
+  let_time_run_out(tab)
+  expect text_of(tab, "#headline") == "Out of time"
+  expect text_of(tab, ".returns tbody tr") == "MONTH 3 0 0 | YOUTH 1 2 1 | SOUTH 1 2 3"
 }
 
 test "a second star needs a return with no hint showing, and a miss loses the first" {

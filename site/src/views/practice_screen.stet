@@ -10,6 +10,7 @@ import ../state/session
 import ./call_bar { CallBar }
 import ./courtside { CourtPanel, PauseDialog }
 import ./keyboard { Keyboard }
+import ./return_list { ReturnList }
 import ./sounds { Sounds }
 
 // This draws nothing while the basket is empty.
@@ -26,11 +27,16 @@ pub view PracticeButton() {
 
 pub view PracticeScreen(current: Round) {
   <CourtPanel><Progress current={current}/></CourtPanel>
+  if current.point.is_over() {
+    <ReturnList rally={current.ball().rally} mine={current.reply()}/>
+  }
   <CallBar
     call={commentary.describe_practice(current, practice.award)}
     onward={if current.is_on_last_ball() { "End the round" } else { "Next ball" }}
   />
-  <Keyboard/>
+
+  // A phone needs the room for the list.
+  if not current.point.is_over() { <Keyboard/> }
   <Sounds key={current.index}/>
   if session.is_paused { <PauseDialog quit_label="Quit practice"/> }
 }
