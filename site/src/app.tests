@@ -2,6 +2,8 @@ import test_tabs { css, open_tab, wait }
 import ./helpers {
   colored_letters, far_court, lit_lanes, near_court, open_page, serve_until_returned, text_of,
 }
+import ./practice_helpers { open_with_balls, start_round }
+import ./rules/helpers as samples { served_balls }
 
 with test_tabs
 
@@ -82,4 +84,12 @@ test "the rules open and close" {
 test "random clicks, keys and reloads never break the page" {
   set_time_limit(120s)
   helpers.start_match().run_random_steps(60)
+}
+
+test "random clicks, keys and reloads never break a round of practice" {
+  set_time_limit(120s)
+  tab = open_with_balls(served_balls(3))
+  start_round(tab)
+  helpers.let_time_run_out(tab)
+  tab.run_random_steps(40)
 }

@@ -2,6 +2,8 @@ import test_tabs { BrowserTab, css, wait }
 import ./helpers {
   ordinary_returns, rally_words, serve, serve_until_returned, start_match, text_of, type_word,
 }
+import ./practice_helpers { open_with_balls, stars_shown, start_round }
+import ./rules/helpers as samples { ball_of }
 
 with test_tabs
 
@@ -84,4 +86,24 @@ test "nothing is left over from a match that was quit" {
   serve(tab)
   wait(1200ms)
   expect rally_words(tab).size == 1
+}
+
+test "practice pauses as a match does, and the pause brings no hint nearer" {
+  set_time_limit(120s)
+  tab = open_with_balls([ball_of("leaks leaps")])
+  start_round(tab)
+  type_word(tab, "le")
+  if each(true, false) {
+    tab.press("escape")
+  } else {
+    tab.hide()
+    tab.show()
+  }
+
+  type_word(tab, "qq")
+  wait(20s)
+  tab.click("Resume")
+  expect text_of(tab, "[role=timer]") == "17 s"
+  type_word(tab, "ads")
+  expect text_of(tab, "#headline") == "You hit LEADS" and stars_shown(tab) == 1
 }

@@ -1,5 +1,7 @@
 import test_tabs { wait }
-import ./helpers { let_time_run_out, serve_until_returned, start_match, type_word }
+import ./helpers { let_time_run_out, serve_until_returned, start_match, type_word, wait_for_turn }
+import ./practice_helpers { open_with_balls, return_ball, start_round }
+import ./rules/helpers as samples { ball_of }
 import ./views/speakers { Speakers }
 
 with test_tabs, Speakers = FakeSpeakers {}
@@ -57,4 +59,15 @@ test "Mute cuts off applause that has begun, whichever tab it's pressed in" {
   muting_tab.click("Mute")
   wait(200ms)
   expect Speakers.silence.calls.size == tabs_open
+}
+
+test "practice sounds as a match does, from the shot that leads up to each ball" {
+  set_time_limit(120s)
+  tab = open_with_balls([ball_of("leaks leaps"), ball_of("prime prize pride bride")])
+  start_round(tab)
+  type_word(tab, "qqqqq")
+  return_ball(tab, "leads")
+  expect (Speakers.play_tone.calls.size, Speakers.applaud.calls.size) == (4, 1)
+  tab.press("enter")
+  expect wait_for_turn(tab) and Speakers.play_tone.calls.size == 6
 }
