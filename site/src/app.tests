@@ -76,7 +76,8 @@ test "the word book finds a word and its level" {
 test "the rules open and close" {
   tab = open_page()
   tab.click("How to play")
-  expect tab.is_visible("Between the legs")
+  expect tab.is_visible("Between the legs") and tab.is_visible("Practice what you missed")
+  expect tab.bounding_box(css("dialog h2")).y > tab.bounding_box(css("dialog")).y
   tab.click("Got it")
   expect not tab.is_visible("Between the legs")
 }

@@ -1,4 +1,5 @@
 .rule { display: grid; gap: 0.4rem }
+h2 { outline: none }
 h3 { margin: 0; color: var(--ball) }
 .rule p { margin: 0 }
 

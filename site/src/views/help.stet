@@ -3,14 +3,17 @@
 import fields { Fields }
 import extra/data_table { DataTable }
 import widgets/dialog
+import ../rules/basket { capacity, stars_to_learn }
 import ../rules/dictionary { all_words, first_level }
 import ../rules/rally { fewest_serve_returns, stranding_run }
+import ../rules/round { most_balls }
 import ../rules/score { games_to_win }
 import ./rally_list { Example }
 
 pub view HowToPlay(on.close) {
   <dialog.Dialog aria-label="How to play" on.close={on.close()}>
-    <h2>"How to play"</h2>
+    // If the button took the focus, the dialog would open scrolled down to it.
+    <h2 tabindex="-1" autofocus>"How to play"</h2>
     <Rule title="Change one letter" before="light" after="night">
       "Type the whole word, and the fifth letter hits it. No word can be played twice in a rally. "
       "A word that's refused costs nothing but time."
@@ -28,6 +31,16 @@ pub view HowToPlay(on.close) {
       "{fewest_serve_returns} returns. The best rally is the longest, with a tweener counted as three "
       "shots, and it's replayed at the end. Escape pauses."
     </p>
+    <div class="rule">
+      <h3>"Practice what you missed"</h3>
+      <p>
+        "If your time runs out on a ball that had a return, it goes in your basket, which keeps up "
+        "to {capacity}. Practice feeds you the front {most_balls} just as they came, and lists every "
+        "return after each. A return with no hint showing earns a star, and a miss takes the ball's "
+        "stars away. At {stars_to_learn} stars it's learned, and until then it goes to the back. "
+        "Practice never changes a score, a trophy or your best rally."
+      </p>
+    </div>
     <footer><button class="primary" on.click={on.close()}>"Got it"</button></footer>
   </dialog.Dialog>
 }
