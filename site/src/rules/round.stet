@@ -90,8 +90,9 @@ pub fn Round.advance(edit self, time: Size) {
   // The computer doesn't reply.
   claim @point.rally == (old @point).rally
 
+  is_undecided = @outcome() is none
   @point.advance(time, edit @rng)
-  if @point.is_over() and @outcome() is none { @outcomes.push(:missed) }
+  if is_undecided and @point.is_over() { @outcomes.push(:missed) }
 }
 
 // This does nothing while a ball is in the air, or after the last one.
