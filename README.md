@@ -129,9 +129,9 @@ The proofs cover site/src/rules/, and stop where the page calls it.
   The person's clock starts as the computer returns the ball, and its count of seconds is the time
   left, rounded up.
 
-**The computer**
+**The computer,** in a match
 
-- Every word that it plays in a match is legal, and is one that the match's level knows. Looking up a
+- Every word that it plays is legal, and is one that the match's level knows. Looking up a
   word's level is only tested, though on every word.
 - Each legal word that it knows gets a time to come to mind. It misses only if none comes before the
   ball does. Of those that do, it plays one that leaves the fewest legal replies. How those random
@@ -153,6 +153,23 @@ The proofs cover site/src/rules/, and stop where the page calls it.
 - A match that's won has a best rally, which is the longest, with a tweener counted as three and a tie
   going to the earlier one. Its figures are the points, lanes run and tweeners of its rallies.
 
+**Practice**
+
+- A match gives a ball for the basket just when a point has ended with the person's time running out on
+  one that had a legal return. It has that point's rally and opponent, and no stars.
+- Every ball can be returned by the person, including one from the browser's storage. A basket holds at
+  most 50, and no word twice.
+- A new ball goes to the back. It removes the older ball with its word, or else the front ball of a full
+  basket, and nothing else.
+- A result changes only the ball with that very rally. It gives the stars that the rules above say, and
+  sends the ball to the back, or out at two stars. If there's no such ball, it changes nothing.
+- A round has the front ten balls, or all if there are fewer. Each is fed in turn with its own rally and
+  opponent, at the round's pace, and gets one result. The computer doesn't reply.
+- While the clock runs, a word is accepted exactly when it's legal in the ball's rally. It counts as
+  hinted just when the round has hints and half of the time has gone.
+- The list has every legal return once, with its true lane, stroke, run and replies, in the order above.
+- A ball reads back from its saved fields as it was. The JSON around them is only tested.
+
 **The hint** is there exactly in the second half of the person's time. It's the first legal return in
 the word list, with its new letter hidden, or an anagram's last three.
 
@@ -170,6 +187,13 @@ claims are about calls that return.
   clock and the hint, and from the canvas the lit lane and the colored letters.
 - **That a record is saved as soon as it's set,** which is checked after each event of each page test,
   and that it gives way only to a better one, after a quit, a reload or a closed tab.
+- **That each missed ball and each result is saved at once,** onto what another tab has saved, and that a
+  broken saved ball is dropped while the rest stay. A browser has no lock on its storage, so a save could
+  be lost to another tab's in the same few milliseconds. But a ball is paused in a tab that loses the
+  focus, so one person can't have two in play.
+- **That practice changes no score, trophy or best rally.** Those come only from a match, and each page
+  test checks after each event that a match and a round are never open together.
+- **Practice's screens:** the count, the stars, the list of returns and the round's figures, on phones too.
 - **When the browser asks before the page is left,** on every screen. A test's tab always agrees to go,
   so staying, and closing the tab, were checked by hand.
 - **When a sound starts,** and that Mute asks for them all to stop.
@@ -183,16 +207,19 @@ Everything is under site/src.
 
 | Folder | What's in it |
 |-|-|
-| rules/ | Words, rallies, the clock, the computer and the score, with all of the proofs |
+| rules/ | Words, rallies, the clock, the computer, the score and practice, with all of the proofs |
 | scene/ | Where the ball and the players are at an instant, live or in a replay |
 | paint/ | Drawing a scene on the canvas |
-| state/ | The match, the replay, the screen and what's saved |
+| state/ | The match, the round, the replay, the screen and what's saved |
 | views/ | The markup and styles around the court, and the sounds |
 
 rules/rulebook.stet states a rally's rules a second time, for the claims to judge the code by. Keep the
 two apart, or one slip could change both.
 
-The page uses Stet's look, icons, dialogs and toasts, and its data table for the word book. It leaves
-out widgets/shortcuts, since the keys spell words and aren't commands, and widgets/tooltips, since a
-tooltip takes the Escape that should stop the clock. The scoreboard and the rally's words aren't data
-tables, since they have a fixed order and nothing to search.
+Each save of the basket judges all of its rallies again. With 50 balls that took about 50 ms for rallies
+of 10 shots, and a second for rallies of 900. The person's clock has stopped by then.
+
+The page uses Stet's look, icons, dialogs and toasts, and its data table for the word book and a ball's
+returns. It leaves out widgets/shortcuts, since the keys spell words and aren't commands, and
+widgets/tooltips, since a tooltip takes the Escape that should stop the clock. The scoreboard and the
+rally's words aren't data tables, since they have a fixed order and nothing to search.
