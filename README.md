@@ -7,7 +7,7 @@ your opponent has to run, the less time they have to answer.
 Pick one of four opponents, and type. The fifth letter hits the ball, Backspace erases, Enter starts
 the next point and Escape pauses. A touch screen gets keys of its own. After the match its best rally
 is replayed, and you can copy a link that replays it for a friend. The balls that you miss are kept,
-for you to practice.
+for you to practice, and the computer serves you those that have earned a star.
 
     stet run --watch    # serves the page, and prints its address
     stet prove          # proves the claims
@@ -26,8 +26,8 @@ It's written in Stet, whose pages are experimental. It has only been tried in Ch
 - A stranded player may play an anagram, which is a shot between the legs, or tweener.
 - A serve goes down the middle, and has at least three legal returns. You choose yours from three.
 - You're offered only serves where every legal return, of any level, leaves you a legal reply, which
-  may be a tweener. That's 472 of the 492 serves. The computer can serve all 492, so you can beat
-  its MOUTH with MONTH.
+  may be a tweener. That's 472 of the 492 everyday serves. The computer can draw all 492, so you can
+  beat its MOUTH with MONTH.
 - The computer plays only its level's words. Each takes a random time to come to mind, and of those
   that come in time, it plays the one that leaves the fewest replies. If none does, it misses.
 - A ball with no legal return wins the point without the wait.
@@ -84,6 +84,33 @@ Where the ticket was open:
 - A saved ball is dropped if it can't be read, if its rally is illegal, isn't yours to return or has no
   return, or if it has other than no stars or one. Its opponent needn't know its words, since those can
   change level. Saved balls join in order, so of two with one word the later stays.
+
+### Serves from your basket
+
+These always hold:
+
+- The computer never takes a word from your basket that has already been served in that match.
+- In a match, only a miss changes your basket.
+- With no starred ball in your basket, every serve of the computer's is drawn, and the basket has no
+  effect on the match.
+
+As each of its service points begins, the computer goes through the basket from the front, as it's saved
+at that moment. It serves the word of the first ball that has a star, skipping any word that either side
+has served in this match. If there's none, it draws an everyday serve, which may repeat an earlier one.
+
+The word starts a new rally, and the point is like any other. Returning it earns no star and leaves the
+ball where it is. Running out of time on it is a miss, which replaces the ball.
+
+**Two rules of SPEC.md outrank the ticket,** which doesn't mention them. So the computer also skips these
+balls, which stay in the basket for practice:
+
+- One whose word is above its level. Lexi serves NEAPS, but Pip doesn't. It doesn't matter who the ball
+  was missed against, so Pip serves a LEAPS that Lexi hit.
+- One whose word would have fewer than three legal returns as a serve, such as LEMON.
+
+While your clock runs on a serve from the basket, the line below the call begins "From your basket." That
+stays beside a hint or a refusal. It isn't said during the toss, of a later shot, of a drawn serve or in
+practice.
 
 ### What's kept
 
