@@ -1,6 +1,6 @@
 import ./dictionary { all_words }
+import ./helpers { ball_of, basket_of, rally_of }
 import ./highlight
-import ./word { Word }
 
 fn count_changes(from: Word, to: Word) -> Int { [0, 1, 2, 3, 4].count(i => from[i] != to[i]) }
 
@@ -42,4 +42,36 @@ test "the computer has 492 serves, and the person is offered all but the 20 that
 
 test "a rally that begins with a serve that can lose at once still opens" {
   for word in losing_serves.words() { expect highlight.parse("human-{word}")?.shots.size == 1 }
+}
+
+fn picked(balls: [Ball], level: Level = :rookie, played: [Rally] = []) -> Text? {
+  pick_from_basket(basket_of(balls), level, played).map(highlight.write)
+}
+
+test "the first starred word is served afresh, and a ball with no star is left for practice" {
+  spare = ball_of("share spare")
+  bride = ball_of("prime prize pride bride", stars: 1)
+  expect picked([copy spare, bride, ball_of("leaks leaps", stars: 1)]) == "computer-bride"
+  expect picked([spare]) is none and picked([]) is none
+}
+
+test "a word is skipped once either side has served it, but not for having been a return" {
+  balls = [ball_of("leaks leaps", stars: 1), ball_of("pride bride", stars: 1)]
+  leaps = rally_of("leaps leads", server: each(Side.all))
+  expect picked(balls, played: [copy leaps]) == "computer-bride"
+  expect picked(balls, played: [rally_of("bride"), leaps]) is none
+  expect picked(balls, played: [rally_of("leaks leaps")]) == "computer-leaps"
+}
+
+test "an opponent serves just the words that it knows, whoever the ball was missed against" {
+  neaps = ball_of("heaps neaps", stars: 1, opponent: :legend)
+  balls = [neaps, ball_of("leaks leaps", stars: 1, opponent: :legend)]
+  expect picked(balls, level: :legend) == "computer-neaps"
+  expect picked(balls, level: each(Level.rookie, Level.club, Level.pro)) == "computer-leaps"
+}
+
+test "a word with fewer than three returns isn't served" {
+  lemon = ball_of("demon lemon", stars: 1)
+  expect picked([copy lemon]) is none
+  expect picked([lemon, ball_of("pride bride", stars: 1)]) == "computer-bride"
 }
