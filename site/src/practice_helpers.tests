@@ -1,6 +1,9 @@
 import json
 import test_tabs { BrowserTab, becomes_true, css }
-import ./helpers { open_page, rally_words, serve_until_returned, type_word, wait_for_turn }
+import ./helpers {
+  let_time_run_out, open_page, rally_words, serve, serve_until_returned, text_of, type_word,
+  wait_for_turn,
+}
 import ./rules/basket { Ball }
 import ./rules/helpers as samples { ball_of, basket_of }
 import ./rules/saved_basket { SavedBasket }
@@ -53,4 +56,26 @@ pub fn offers_practice(tab: BrowserTab) -> Bool {
   tab.count(css("button"), showing: "Practice:")
       + tab.count(css("button"), showing: "Another round")
     > 0
+}
+
+// Serves if it's the person's turn to, and returns nothing.
+pub fn play_out_point(tab: BrowserTab) {
+  if tab.count(css(".serve")) > 0 { serve(tab) }
+  while wait_for_turn(tab) { let_time_run_out(tab) }
+}
+
+// This stops before the computer's first service point begins.
+pub fn play_first_game(tab: BrowserTab) {
+  loop {
+    play_out_point(tab)
+    if text_of(tab, "#headline").starts_with("Game") { return }
+    tab.press("enter")
+  }
+}
+
+// Starts the next point, and gives the computer's serve once it's hit.
+pub fn next_serve(tab: BrowserTab) -> Text {
+  tab.press("enter")
+  expect wait_for_turn(tab) and rally_words(tab).size == 1
+  rally_words(tab)[0]
 }

@@ -1,6 +1,6 @@
 // A whole match, from its first serve to its last point.
 import random { Rng }
-import ./basket { Ball }
+import ./basket { Ball, Basket }
 import ./dictionary { Level }
 import ./highlight
 import ./point { Point }
@@ -22,6 +22,8 @@ pub type Contest {
   pub readonly phase: Phase,
   pub readonly score: Score = Score(),
   pub readonly finished_rallies: List<Rally> = [],
+  // Whether the latest point's serve came from the basket. A drawn word may be in it by chance.
+  is_from_basket: Bool = false,
 }
   claim if @phase is :choosing_serve(offers) {
     @score.server() == :human and offers.size == 3 and serves.are_everyday_serves(offers, :human)
@@ -37,6 +39,12 @@ pub type Contest {
   // The computer winds up only to serve.
   claim if @phase is :playing(point) and point.rally.last_hitter() == :computer {
     point.flight.is_struck() or point.rally.shots.size == 1
+  }
+  // Only the computer serves from the basket, and never a word that the match has seen served.
+  claim if @phase is :choosing_serve(_) { not @is_from_basket }
+  claim if @is_from_basket and @phase is :playing(point) {
+    point.rally.server == :computer
+      and not serves.was_served(point.rally.shots[0].word, @finished_rallies)
   }
   // Someone who takes a serve that they were offered can always return the computer's first shot.
   claim if @phase is :choosing_serve(offers) {
@@ -83,6 +91,7 @@ pub fn Contest.serve(edit self, chosen: Word) -> Bool {
 
 pub fn Contest.answer(edit self, reply: Word) {
   claim @has_settings_of(old self) and @finished_rallies == old @finished_rallies
+  claim @is_from_basket == old @is_from_basket
   claim fails
     == (old @phase is :playing(asked) and asked.awaits_human() and not asked.rally.is_legal(reply))
   claim if old @phase is :playing(earlier) {
@@ -95,7 +104,7 @@ pub fn Contest.answer(edit self, reply: Word) {
 }
 
 pub fn Contest.advance(edit self, time: Size) {
-  claim @has_settings_of(old self)
+  claim @has_settings_of(old self) and @is_from_basket == old @is_from_basket
   claim if old @phase is :playing(_) and @phase is :point_over(ended) {
     @finished_rallies == old @finished_rallies + [ended.rally]
   } else {
@@ -119,22 +128,25 @@ pub fn Contest.advance(edit self, time: Size) {
 }
 
 // This does nothing during a point, or once the match is won.
-pub fn Contest.start_next_point(edit self) {
+pub fn Contest.start_next_point(edit self, kept: Basket) {
   claim @has_settings_of(old self) and @finished_rallies == old @finished_rallies
   claim if old @phase is :point_over(_) and (old @score).winner() is none {
-    @phase is :choosing_serve(_) or (@phase is :playing(point) and is_just_served(point, :computer))
+    @phase is :choosing_serve(_) or (@phase is :playing(point) and @begins_by_rule(point, kept))
   } else {
     identical(self, old self)
   }
 
   if @phase is not :point_over(_) or @score.winner() is not none { return }
-  @phase = match @score.server() {
-    :human => :choosing_serve(serves.draw(:human, serves_offered, edit @rng))
-    :computer => {
-      drawn = serves.draw(:computer, 1, edit @rng)
-      :playing(Point(drawn[0], @level, @pace, edit @rng))
-    }
+  if @score.server() == :human {
+    @is_from_basket = false
+    @phase = :choosing_serve(serves.draw(:human, serves_offered, edit @rng))
+    return
   }
+
+  picked = serves.pick_from_basket(kept, @level, @finished_rallies)
+  @is_from_basket = picked is not none
+  serve = picked else serves.draw(:computer, 1, edit @rng)[0]
+  @phase = :playing(Point(serve, @level, @pace, edit @rng))
 }
 
 // The point that's being played, or that has just ended.
@@ -228,4 +240,16 @@ spec fn Contest.has_settings_of(self, other: Contest) -> Bool {
 
 spec fn is_just_served(point: Point, server: Side) -> Bool {
   serves.is_everyday_serve(point.rally, server) and point.flight.age == 0
+}
+
+// The computer serves the first word in the basket that's due, and draws one only if none is.
+spec fn Contest.begins_by_rule(self, point: Point, kept: Basket) -> Bool {
+  if serves.has_none_due(kept.balls, @level, @finished_rallies) {
+    return not @is_from_basket and is_just_served(point, :computer)
+  }
+
+  @is_from_basket
+    and point.rally.shots.size == 1
+    and point.flight.age == 0
+    and serves.is_first_due(point.rally.shots[0].word, kept.balls, @level, @finished_rallies)
 }

@@ -1,5 +1,5 @@
 import ./dictionary { all_words }
-import ./helpers { ball_of, rally_of }
+import ./helpers { ball_of, basket_of, rally_of }
 
 fn offered(contest: Contest) -> List<Word> {
   :choosing_serve(offers) = contest.phase else return []
@@ -7,7 +7,7 @@ fn offered(contest: Contest) -> List<Word> {
 }
 
 // Plays as someone who finds a return for each of their first few balls, and then goes blank.
-fn play_out(edit contest: Contest, longest_rally: Int) {
+fn play_out(edit contest: Contest, longest_rally: Int, kept: Basket = Basket()) {
   while contest.score.winner() is none {
     match copy contest.phase {
       :choosing_serve(offers) => _ = contest.serve(offers[0].ball().word)
@@ -15,7 +15,7 @@ fn play_out(edit contest: Contest, longest_rally: Int) {
         contest.answer(point.flight.returns[point.flight.returns.size - 1])
       }
       :playing(_) => contest.advance(500)
-      :point_over(_) => contest.start_next_point()
+      :point_over(_) => contest.start_next_point(kept)
     }
   }
 }
@@ -29,7 +29,7 @@ test "only a word on offer can be served, and only once" {
   expect not contest.serve("zebra")
   expect contest.serve(offers[1])
   expect not contest.serve(offers[0])
-  contest.start_next_point()
+  contest.start_next_point(Basket())
   expect contest.phase is :playing(point) and point.rally.ball().word == offers[1]
 }
 
@@ -43,7 +43,7 @@ test "a point is scored once, however long the person waits afterward" {
 test "someone who never answers loses in eight points, and then the match is over" {
   var contest = Contest(:legend, :quick, 1)
   play_out(edit contest, 0)
-  contest.start_next_point()
+  contest.start_next_point(Basket())
   expect contest.score.winner() == :computer and contest.finished_rallies.size == 8
   expect contest.finished_rallies.count(rally => rally.server == :computer) == 4
   expect contest.phase is :point_over(_)
@@ -79,7 +79,7 @@ test "a match comes to an end, even if calls come out of turn" (
       0 => _ = contest.serve(attempt)
       1 => contest.answer(attempt) catch _ {}
       2 => contest.advance(rng.below(20_000))
-      else => contest.start_next_point()
+      else => contest.start_next_point(Basket())
     }
   }
 
@@ -95,12 +95,12 @@ test "the person's word counts once it's accepted, and the computer's serve once
   expect contest.rally_so_far()?.shots.size == 1
 
   while contest.score.server() == :human {
-    contest.start_next_point()
+    contest.start_next_point(Basket())
     if offered(contest).first() is some(offer) { expect contest.serve(offer) }
     contest.advance(30_000)
   }
 
-  contest.start_next_point()
+  contest.start_next_point(Basket())
   contest.advance(799)
   expect contest.rally_so_far() is none
   contest.advance(1)
@@ -123,4 +123,35 @@ test "a ball is missed only when the person's time has run out, and it had a ret
   }
 
   expect contest.missed_ball() == if is_missed { ball_of(words, opponent: level) } else { none }
+}
+
+fn words_served_by(server: Side, contest: Contest) -> List<Word> {
+  contest.finished_rallies.filter(rally => rally.server == server).map(rally => rally.shots[0].word)
+}
+
+test "the computer serves each starred word once, in order, unless the person has served it" {
+  var contest = Contest(:legend, :standard, 1)
+  offers = offered(contest)
+  kept = basket_of([
+    ball_of("share spare"),
+    ball_of(offers[0], stars: 1),
+    ball_of("heaps neaps", stars: 1),
+    ball_of(offers[1], stars: 1),
+  ])
+
+  play_out(edit contest, 0, kept: kept)
+  served = words_served_by(:computer, contest)
+  expect words_served_by(:human, contest)[0] == offers[0] and served[..2] == ["neaps", offers[1]]
+  expect served.size == 4 and served[2..].all(word => kept.balls.all(ball => ball.word() != word))
+}
+
+test "a basket with no stars changes nothing in a match, down to its luck" (
+  level: Level,
+  seed: u16,
+) {
+  set_time_limit(120s)
+  var without = Contest(level, :standard, seed), beside = Contest(level, :standard, seed)
+  play_out(edit without, 4)
+  play_out(edit beside, 4, kept: basket_of([ball_of("leaks leaps"), ball_of("pride bride")]))
+  expect beside.finished_rallies == without.finished_rallies
 }

@@ -110,7 +110,8 @@ fn record_win() {
 }
 
 pub fn start_next_point() {
-  if edit @current is some(playing) { playing.start_next_point() }
+  if @current?.score.server() == :computer { missed_balls.read_again() }
+  if edit @current is some(playing) { playing.start_next_point(missed_balls.kept) }
   practice.feed_next()
 }
 
