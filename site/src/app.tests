@@ -77,6 +77,7 @@ test "the rules open and close" {
   tab = open_page()
   tab.click("How to play")
   expect tab.is_visible("Between the legs") and tab.is_visible("Practice what you missed")
+  expect tab.has_text(css("dialog"), "serves the first starred word in your basket")
   expect tab.bounding_box(css("dialog h2")).y > tab.bounding_box(css("dialog")).y
   tab.click("Got it")
   expect not tab.is_visible("Between the legs")

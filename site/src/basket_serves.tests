@@ -13,6 +13,8 @@ with test_tabs
 const leaps = "leaks leaps"
 const bride = "prime prize pride bride"
 
+fn mentions_basket(tab: BrowserTab) -> Bool { tab.has_text(css("body"), "From your basket.") }
+
 test "a starred word begins a new rally, and returning it leaves its ball alone" {
   set_time_limit(120s)
   tab = open_with_balls([ball_of(leaps, stars: 1)])
@@ -21,12 +23,31 @@ test "a starred word begins a new rally, and returning it leaves its ball alone"
   before = stored_balls(tab)
   expect before[0] == ball_of(leaps, stars: 1) and next_serve(tab) == "leaps"
   expect text_of(tab, ".hitter, .note, [role=timer]") == "Pip | serve | 20 s"
+  expect text_of(tab, "#detail") == "From your basket. It's coming straight at you."
   type_word(tab, "peals")
-  expect text_of(tab, "#detail") == "PEALS is an anagram, and you aren't stranded."
+  expect text_of(tab, "#detail")
+    == "From your basket. PEALS is an anagram, and you aren't stranded."
   type_word(tab, "leaks")
   wait(600ms)
   expect rally_words(tab) == ["leaps", "leaks"] and text_of(tab, ".shot-number") == "2 | 1"
-  expect stored_balls(tab) == before
+  expect stored_balls(tab) == before and not mentions_basket(tab)
+  expect wait_for_turn(tab) and not mentions_basket(tab)
+}
+
+test "the page says where a serve came from while the clock runs, beside a hint or a refusal" {
+  set_time_limit(120s)
+  tab = open_with_balls([ball_of(leaps, stars: 1)])
+  tab.click("Play Pip")
+  play_first_game(tab)
+  tab.press("enter")
+  expect text_of(tab, "#headline, #detail") == "Pip serves | Get ready." and wait_for_turn(tab)
+  wait(11s)
+  expect text_of(tab, "#detail") == "From your basket. Coach: try LEA?S"
+  type_word(tab, "leaps")
+  expect text_of(tab, "#detail")
+    == "From your basket. LEAPS has been played in this rally. Coach: try LEA?S"
+  let_time_run_out(tab)
+  expect not mentions_basket(tab)
 }
 
 test "starred words are served from the front, once in a match and again in a rematch" {
@@ -37,14 +58,15 @@ test "starred words are served from the front, once in a match and again in a re
   play_first_game(tab)
   expect next_serve(tab) == "bride"
   type_word(tab, "rebid")
-  expect text_of(tab, "#detail") == "REBID is an anagram, and you aren't stranded."
+  expect text_of(tab, "#detail")
+    == "From your basket. REBID is an anagram, and you aren't stranded."
   type_word(tab, "pride")
   expect text_of(tab, "#headline") == "You hit PRIDE"
   play_out_point(tab)
   expect next_serve(tab) == "leaps"
   type_word(tab, "leads")
   play_out_point(tab)
-  expect next_serve(tab) is not "spare" | "bride" | "leaps"
+  expect next_serve(tab) is not "spare" | "bride" | "leaps" and not mentions_basket(tab)
   play_out_point(tab)
   while not tab.is_visible("See the best rally") {
     tab.press("enter")
@@ -73,6 +95,7 @@ test "a missed serve replaces its ball at the back, and is then practiced as a s
   start_round(tab)
   return_ball(tab, "bribe")
   expect next_serve(tab) == "leaps" and text_of(tab, "[role=timer]") == "20 s"
+  expect not mentions_basket(tab)
   type_word(tab, "leaks")
   expect text_of(tab, "#headline") == "You hit LEAKS"
 }
@@ -86,7 +109,8 @@ test "a word that the person has served is skipped" {
   play_first_game(tab)
   expect next_serve(tab) == "bride"
   play_out_point(tab)
-  expect next_serve(tab) != offer and stored_balls(tab)[0] == ball_of(offer, stars: 1)
+  expect next_serve(tab) != offer and not mentions_basket(tab)
+  expect stored_balls(tab)[0] == ball_of(offer, stars: 1)
 }
 
 test "Lexi serves NEAPS, and that rally is kept, replayed and shared" {

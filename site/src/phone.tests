@@ -2,7 +2,7 @@ import test_tabs { BrowserTab, css, open_blank_tab, wait }
 import ./helpers {
   let_time_run_out, rally_words, serve_until_returned, text_of, type_word, wait_for_turn,
 }
-import ./practice_helpers { store_balls }
+import ./practice_helpers { next_serve, play_first_game, store_balls }
 import ./rules/helpers as samples { ball_of }
 
 with test_tabs
@@ -112,6 +112,19 @@ test "the umpire's words, the keys and the court all fit, at each stage of a poi
   wait(11s)
   expect everything_fits(tab, height)
   let_time_run_out(tab)
+  expect everything_fits(tab, height)
+}
+
+test "a serve from the basket fits with a refusal and the hint" {
+  set_time_limit(120s)
+  (width, height) = each((320, 568), (568, 320))
+  tab = start_match_on_phone(width, height)
+  store_balls(tab, [ball_of("leaks leaps", stars: 1)])
+  play_first_game(tab)
+  expect next_serve(tab) == "leaps" and everything_fits(tab, height)
+  type_word(tab, "peals")
+  wait(11s)
+  expect text_of(tab, "#detail").starts_with("From your basket. PEALS")
   expect everything_fits(tab, height)
 }
 

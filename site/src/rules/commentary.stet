@@ -10,7 +10,8 @@ import ./word { Word, is_anagram }
 
 const most_words_listed = 3
 
-pub data Call { headline: Text, detail: Text }
+// A refusal or a hint takes the place of the detail, but the preface stays.
+pub data Call { headline: Text, detail: Text, preface: Text? = none }
 
 pub fn Call.new(headline: Str, detail: Str) -> Call { Call { headline, detail } }
 
@@ -24,7 +25,10 @@ pub table opponent_name(level: Level) -> Str {
 pub fn describe(contest: Contest) -> Call {
   match contest.phase {
     :choosing_serve(_) => Call("Your serve", "Type one of these words, or pick it.")
-    :playing(point) => describe_play(point, opponent_name(contest.level))
+    :playing(point) => Call {
+      ..describe_play(point, opponent_name(contest.level)),
+      preface: if contest.awaits_basket_return() { "From your basket." } else { none },
+    }
     :point_over(point) => Call {
       headline: announce(point.rally.last_hitter(), contest.score, contest.level),
       detail: explain_miss(point, contest.level),

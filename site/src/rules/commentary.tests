@@ -1,5 +1,6 @@
 import random
-import ./helpers { rally_of }
+import ./basket { Ball }
+import ./helpers { ball_of, basket_of, rally_of }
 
 fn struck(words: Str) -> Point {
   var rng = random.new(1)
@@ -29,4 +30,34 @@ test "a miss is explained by the words that would have saved it" {
   expect explain_miss(struck("demon lemon"), :rookie) == "Out of time. You could have played MELON."
   expect explain_miss(struck("basic"), :rookie) == "Pip doesn't know BASIL, BASIN or BASIS."
   expect explain_miss(struck("built"), :rookie) == "Pip didn't think of BUILD or QUILT in time."
+}
+
+// A match in which the computer has just hit its first serve.
+fn first_serve_from(balls: [Ball]) -> Contest {
+  var contest = Contest(:legend, :standard, 1)
+  while contest.point()?.rally.server != :computer {
+    if contest.phase is :choosing_serve(offers) { _ = contest.serve(copy offers[0].ball().word) }
+    contest.advance(30_000)
+    contest.start_next_point(basket_of(balls))
+  }
+
+  contest.advance(point.toss_time)
+  contest
+}
+
+test "a drawn serve isn't said to be from the basket, even if its word is there" {
+  without = first_serve_from([])
+  drawn = without.point()?.rally.ball().word else panic("nothing was served")
+  expect describe(without).preface is none
+  expect describe(first_serve_from([ball_of(drawn)])) == describe(without)
+  expect describe(first_serve_from([ball_of(drawn, stars: 1)]))
+    == Call { ..describe(without), preface: "From your basket." }
+}
+
+test "a serve from the basket is said to be so, even if it strands the person" {
+  expect describe(first_serve_from([ball_of("merit", stars: 1)])) == Call {
+    headline: "Stranded by MERIT!",
+    detail: "No single letter will do. Find an anagram.",
+    preface: "From your basket.",
+  }
 }

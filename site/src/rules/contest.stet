@@ -206,6 +206,17 @@ pub fn Contest.awaits_human(self) -> Bool {
   }
 }
 
+// Whether the person's clock is running on a serve that came from their basket.
+pub fn Contest.awaits_basket_return(self) -> Bool {
+  claim result
+    == (@is_from_basket
+      and @phase is :playing(played)
+      and played.rally.shots.size == 1
+      and played.is_in_time())
+
+  @is_from_basket and @awaits_human() and @point()?.rally.shots.size == 1
+}
+
 pub fn Contest.best_rally(self) -> Rally? {
   claim highlight.is_best_of(result, @finished_rallies)
 

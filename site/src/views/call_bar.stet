@@ -14,6 +14,7 @@ pub view CallBar(call: Call, onward: Str, serves: List<Word> = []) {
     <div role="status">
       <h2 id="headline">{call.headline}</h2>
       <p id="detail" class.fault={session.fault is not none}>
+        if call.preface is some(preface) { "{preface} " }
         {if @remarks.is_empty() { call.detail } else { @remarks.join(" ") }}
       </p>
     </div>

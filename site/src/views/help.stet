@@ -40,6 +40,10 @@ pub view HowToPlay(on.close) {
         "stars away. At {stars_to_learn} stars it's learned, and until then it goes to the back. "
         "Practice never changes a score, a trophy or your best rally."
       </p>
+      <p>
+        "In a match, your opponent serves the first starred word in your basket that it knows, that "
+        "has at least {fewest_serve_returns} returns and that neither of you has served yet."
+      </p>
     </div>
     <footer><button class="primary" on.click={on.close()}>"Got it"</button></footer>
   </dialog.Dialog>
