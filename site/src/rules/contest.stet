@@ -228,6 +228,20 @@ pub fn Contest.best_rally(self) -> Rally? {
 
 // The rest of this file is only for the claims.
 
+// With no star in it, a basket might as well be empty. It doesn't even change the match's luck.
+pub proof fn unstarred_basket_changes_nothing(contest: Contest, kept: Basket) {
+  require every ball in kept.balls { ball.stars == 0 }
+  claim if with_next_point(contest, kept) returns beside
+      and with_next_point(contest, Basket()) returns without {
+    identical(beside, without)
+  }
+}
+
+fn with_next_point(take contest: Contest, kept: Basket) -> Contest {
+  contest.start_next_point(kept)
+  contest
+}
+
 spec fn board_after(rallies: [Rally]) -> Board {
   last = rallies.last() else return Board {}
   board_after(rallies[..rallies.size - 1]).after(last.last_hitter())

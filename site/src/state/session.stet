@@ -110,6 +110,9 @@ fn record_win() {
 }
 
 pub fn start_next_point() {
+  // Taking a word from the basket leaves its ball there.
+  claim never uses Storage.set
+
   if @current?.score.server() == :computer { missed_balls.read_again() }
   if edit @current is some(playing) { playing.start_next_point(missed_balls.kept) }
   practice.feed_next()
