@@ -1,5 +1,6 @@
 // The match that's being played, and the typing and pausing that it shares with practice.
 import router
+import ../rules/basket { Basket }
 import ../rules/commentary
 import ../rules/contest { Contest }
 import ../rules/dictionary { Level }
@@ -113,9 +114,16 @@ pub fn start_next_point() {
   // Taking a word from the basket leaves its ball there.
   claim never uses Storage.set
 
-  if @current?.score.server() == :computer { missed_balls.read_again() }
-  if edit @current is some(playing) { playing.start_next_point(missed_balls.kept) }
+  kept = basket_to_serve_from()
+  if edit @current is some(playing) { playing.start_next_point(kept) }
   practice.feed_next()
+}
+
+// Reading the basket judges all of its rallies again, so the person's serve doesn't wait for that.
+fn basket_to_serve_from() -> Basket {
+  if @current?.score.server() != :computer { return Basket() }
+  missed_balls.read_again()
+  missed_balls.kept
 }
 
 // The fifth letter plays the word, since every moment counts.
