@@ -168,8 +168,14 @@ The proofs cover site/src/rules/, and stop where the page calls it.
 
 - Each point is played at the match's level and pace, and begins with one serve by the side whose turn
   it is. The person is offered three different serves, and can play any of those and no other. Each
-  serve is a Rookie word with at least three Rookie returns. That the word list has enough of them is
-  only tested.
+  serve that isn't from the basket is a Rookie word with at least three Rookie returns. That the word
+  list has enough of them is only tested.
+- The computer serves the word of the first starred ball that it knows, that has three legal returns as
+  a serve and that neither side has served in the match. That starts a new rally. It draws a serve just
+  when there's no such ball. That it's given the basket as it's saved then is only tested.
+- A point starts just the same with a basket that has no stars as with an empty one, down to its luck.
+- A serve is marked as from the basket just when it was taken from there and the person's clock is
+  running on it. The words on the page are only tested.
 - After a serve that the person was offered, the computer's first shot always has a legal return.
   That just 20 serves are left out for this is only tested.
 - A rally so far has each word of the person's that was accepted, and each of the computer's that was
@@ -218,6 +224,8 @@ claims are about calls that return.
   broken saved ball is dropped while the rest stay. A browser has no lock on its storage, so a save could
   be lost to another tab's in the same few milliseconds. But a ball is paused in a tab that loses the
   focus, so one person can't have two in play.
+- **That only a miss changes the basket in a match.** The compiler does check that starting a point saves
+  nothing.
 - **That practice changes no score, trophy or best rally.** Those come only from a match, and each page
   test checks after each event that a match and a round are never open together.
 - **Practice's screens:** the count, the stars, the list of returns and the round's figures, on phones too.
@@ -244,7 +252,8 @@ rules/rulebook.stet states a rally's rules a second time, for the claims to judg
 two apart, or one slip could change both.
 
 Each save of the basket judges all of its rallies again. With 50 balls that took about 50 ms for rallies
-of 10 shots, and a second for rallies of 900. The person's clock has stopped by then.
+of 10 shots, and a second for rallies of 900. The person's clock has stopped by then. If the basket has
+changed, the computer's next serve reads it again, which takes about as long and comes before the toss.
 
 The page uses Stet's look, icons, dialogs and toasts, and its data table for the word book and a ball's
 returns. It leaves out widgets/shortcuts, since the keys spell words and aren't commands, and
