@@ -132,7 +132,9 @@ for. A test fails if one is. A word can still move to another level, which that 
 
 ## What's proved
 
-The proofs cover site/src/rules/, and stop where the page calls it.
+The proofs are about the rules, in site/src/rules/, and not about the page that uses them. They also rely
+on two things that are only tested: which level each word belongs to, and that a basket ball's word is
+the last word of its rally.
 
 **Rallies,** including one from a link or from the browser's storage
 
@@ -141,9 +143,10 @@ The proofs cover site/src/rules/, and stop where the page calls it.
   that's farthest from the opponent, or the left one in a tie.
 - A rally accepts a return exactly when the rules allow it. The reason given for a refusal is true,
   though its wording is only tested.
-- A word can be served exactly when it's built in and has three or more legal returns, and it goes down
+- A word is a legal serve exactly when it's built in and has three or more legal returns. It goes down
   the middle. The build fails if the word list has a word twice.
-- Every rally reads back from its link's text as it was written, and no text makes the reader panic.
+- Every rally reads back from its link's text as it was written, and no link's text can crash the
+  code that reads it.
 
 **The clock**
 
@@ -152,66 +155,72 @@ The proofs cover site/src/rules/, and stop where the page calls it.
   with no legal return, which flies past in 0.9 seconds.
 - A legal word that's entered while the person's clock runs is played. A word that's refused, late or
   out of turn changes neither the rally nor the clock.
-- The clock runs by just the time that it's given, and the point ends when a ball arrives unanswered.
-  The person's clock starts as the computer returns the ball, and its count of seconds is the time
-  left, rounded up.
+- The person's clock starts as the computer returns the ball, and the point ends when a ball arrives
+  unanswered. The count of seconds is the time left, rounded up.
+- The clock moves by just the time that the page says has passed. Keeping up with real time, and stopping
+  for a pause, are only tested.
 
 **The computer,** in a match
 
-- Every word that it plays is legal, and is one that the match's level knows. Looking up a
-  word's level is only tested, though on every word.
+- Every word that it plays is legal, and is one that the match's level knows.
 - Each legal word that it knows gets a time to come to mind. It misses only if none comes before the
-  ball does. Of those that do, it plays one that leaves the fewest legal replies. How those random
-  times are spread is only tested.
+  ball does. Of those that do, it plays one that leaves the fewest legal replies. How long words take
+  to come to mind, and so how often it misses, is only tested.
 
 **A match**
 
 - Each point is played at the match's level and pace, and begins with one serve by the side whose turn
-  it is. The person is offered three different serves, and can play any of those and no other. Each
-  serve that isn't from the basket is a Rookie word with at least three Rookie returns. That the word
+  it is. The person is offered three different serves, and can play any of those and no other.
+- A serve that isn't from the basket is a Rookie word with at least three Rookie returns. That the word
   list has enough of them is only tested.
-- The computer serves the word of the first starred ball that it knows, that has three legal returns as
-  a serve and that neither side has served in the match. That starts a new rally. It draws a serve just
-  when there's no such ball. That it's given the basket as it's saved then is only tested.
-- A point starts just the same with a basket that has no stars as with an empty one, down to its luck.
-- A serve is marked as from the basket just when it was taken from there and the person's clock is
-  running on it. The words on the page are only tested.
-- After a serve that the person was offered, the computer's first shot always has a legal return.
-  That just 20 serves are left out for this is only tested.
-- A rally so far has each word of the person's that was accepted, and each of the computer's that was
-  hit. A rally beats another just when it's longer. Saving the best one is only tested.
+- The computer serves the first starred word in the basket that it knows, that has at least three legal
+  returns as a serve and that neither side has served in the match. That starts a new rally. It draws a
+  random serve only if there's no such word. Reading the latest saved basket is only tested.
+- A basket with no stars has no effect on how a point starts, even on which serve is drawn.
+- A serve is marked as from the basket exactly when it was taken from there and the person's clock is
+  running on it. Showing "From your basket." is only tested.
+- After the person serves, the computer's first shot always has a legal return. That just 20 serves are
+  left out for this is only tested.
 - Each point goes once to its last hitter. A game takes four points and a lead of two, the serve
   changes with each game, and two games win. After that no point starts, and the score stands.
 - 15, 30, 40, AD, deuce, and game, break and match point are each named just when they apply.
-- A match that's won has a best rally, which is the longest, with a tweener counted as three and a tie
-  going to the earlier one. Its figures are the points, lanes run and tweeners of its rallies.
+- A finished match has a best rally, which is the longest, with a tweener counted as three shots and a
+  tie going to the earlier one.
+- Your own record is judged the same way, and an unfinished rally counts with its words so far. Saving
+  the record is only tested.
+- A match's points, lanes run and tweeners are the true totals of its rallies.
 
 **Practice**
 
-- A match gives a ball for the basket just when a point has ended with the person's time running out on
-  one that had a legal return. It has that point's rally and opponent, and no stars.
-- Every ball can be returned by the person, including one from the browser's storage. A basket holds at
-  most 50, and no word twice.
+- A ball in a match counts as missed exactly when the person's time runs out on it and it had a legal
+  return. It keeps its rally and opponent, and has no stars. Putting it in the basket is only tested.
+- Every ball in the basket has a legal return, including one from the browser's storage. A basket holds
+  at most 50, and no word twice.
 - A new ball goes to the back. It removes the older ball with its word, or else the front ball of a full
   basket, and nothing else.
-- A result changes only the ball with that very rally. It gives the stars that the rules above say, and
-  sends the ball to the back, or out at two stars. If there's no such ball, it changes nothing.
+- A result changes only the ball that was practiced. It gives the stars that the rules above say, and
+  sends the ball to the back, or out at two stars. If the basket no longer has a ball with that rally,
+  nothing changes.
 - A round has the front ten balls, or all if there are fewer. Each is fed in turn with its own rally and
   opponent, at the round's pace, and gets one result. The computer doesn't reply.
 - While the clock runs, a word is accepted exactly when it's legal in the ball's rally. It counts as
   hinted just when the round has hints and half of the time has gone.
-- The list has every legal return once, with its true lane, stroke, run and replies, in the order above.
-- A ball reads back from its saved fields as it was. The JSON around them is only tested.
+- The list after a ball has every legal return once, with its true lane, stroke, run and replies, in the
+  order above.
+- A single ball's rally, opponent and stars read back as they were written. That a saved basket comes
+  back with all of its balls, and in order, is only tested.
 
-**The hint** is there exactly in the second half of the person's time. It's the first legal return in
-the word list, with its new letter hidden, or an anagram's last three.
+**The hint** is ready exactly in the second half of the person's time. It's the first legal return in
+the word list, with its new letter hidden, or an anagram's last three. Showing it only when hints are
+switched on is only tested.
 
-A word, a hint or a wait can't make a point panic, short of a wait of millions of years. The other
-claims are about calls that return.
+**Crashes.** Playing a word, finding a hint or running the clock can't crash a point, short of a wait of
+millions of years. Apart from that and reading a link, the proofs don't rule out a crash. They say that
+an answer is right whenever there is one.
 
 ## What's only tested
 
-- **That a match comes to an end without a panic,** on generated matches whose calls come in any order.
+- **That a match comes to an end without a crash,** on generated matches whose calls come in any order.
 - **The umpire's words, and the paths of the ball and players,** live and in a replay. The ball and
   players glide into each return, even a tweener, however early or late its word is typed.
 - **The page,** which has to pass the rules the right keys, time, level and pace, and show what they
