@@ -43,3 +43,51 @@ runs had a stepped clock. No real phone or other browser was tried, and nobody l
 README.md's race between two tabs is real: two returns of LEAPS at the same instant earned one star. Five
 milliseconds apart they earned both. It took a script that gave both tabs the focus, so a player shouldn't
 meet it.
+
+## 2027-01-08, a second look at the same code (f72eba1)
+
+**One bug was found, in the drawing.** Nothing was found wrong with the rules, the score or what's saved.
+
+### The bug
+
+**The court disappears when the browser resets its graphics,** as it can after a driver reset or a wake
+from sleep. The reset was forced here, so how often a player meets one wasn't measured.
+
+- **Input:** start Chromium with its canvas on the GPU. Without one, these flags do it: `--enable-gpu
+  --use-angle=swiftshader --enable-unsafe-swiftshader --ignore-gpu-blocklist --enable-gpu-rasterization`.
+  Click "Play Pip", and then send the DevTools command `Browser.crashGpuProcess`. The page carries on, and
+  the browser gives both canvases back, blank, within a few seconds.
+- **Right answer:** the whole picture is drawn again. SPEC.md has each letter stand "over one lane of a
+  tennis court", and the lanes are how a player aims.
+- **What it did:** the players, net, letters and ball came back, but the court, its lane lines and the
+  crowd didn't. Play went on against a dark background for all eight points of a lost match. It happens in
+  practice too. Resizing the window brings the court back. So does winning a point, but not for someone
+  whose device asks for reduced motion.
+
+### What was tried
+
+All of it was on the released site in headless Chromium. No real phone or other browser was tried.
+
+- **The computer's choice,** on 14,858 balls across the four levels, against a separate model. It played a
+  toughest word on all 2,855 where it had time to think of every one. Its misses, and how often it found
+  the toughest overall, were within chance of what its recall times predict. The word on the canvas, the
+  advice when stranded and the reason for each of its misses were right.
+- **19,250 random steps** of Tab, Space, Enter, Escape, clicks, waits and resizes. Every legal word typed on
+  the clock was played, the clock stood still in every pause, and there was no error.
+- **Replays:** 25 links, with 205 shots and 10 tweeners, each read back from the canvas for a whole loop.
+- **The word book:** all 4,930 rows and levels, its filter, and odd searches. README.md's 472 of 492 serves
+  is right.
+- **Real time:** a 10.2-second ball took 10.2 seconds, and 10.7 with the processor slowed 20 times.
+- **Sound,** measured at the output: shots, a refusal and applause each give a signal, and Mute gives
+  silence. Still nobody has listened.
+- **Other setups:** windows the size of 150% and 200% zoom, large fonts, forced colors, a refused clipboard,
+  and storage cleared in the middle of a ball.
+
+### For the owner to decide
+
+The six questions above are still open.
+
+7. **Should Enter start the next point after a click on Mute?** While "Next point" is showing, click Mute
+   to stop the applause, and press Enter. The sound is switched back on, and no point starts. After clicks
+   on Pause and Resume there, Enter pauses again. That's how a browser treats a button that was just
+   clicked, but README.md says "Enter starts the next point", as it does if the click came during the rally.
