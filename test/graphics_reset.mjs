@@ -1,0 +1,110 @@
+#!/usr/bin/env node
+// Resets Chromium's graphics under the built site, which a page test can't do, and checks that the
+// picture comes back.
+import assert from "node:assert/strict"
+import { spawn } from "node:child_process"
+import { once } from "node:events"
+import { mkdtempSync, readFile, rmSync } from "node:fs"
+import { createServer } from "node:http"
+import { tmpdir } from "node:os"
+import { extname, join } from "node:path"
+import { setTimeout as sleep } from "node:timers/promises"
+
+const { SITE, PORT, CHROME, CHROME_PATH } = process.env
+const types = { ".html": "text/html", ".js": "text/javascript", ".css": "text/css" }
+
+const server = createServer((request, response) => {
+  const path = new URL(request.url, "http://site").pathname.replace(/\/$/, "/index.html")
+  readFile(join(SITE, path), (error, body) => {
+    response.writeHead(error ? 404 : 200, { "content-type": types[extname(path)] ?? "" }).end(body)
+  })
+}).listen(PORT, "127.0.0.1")
+
+// Only a canvas that's on the GPU can be lost, so these flags give Chromium one in software.
+const profile = mkdtempSync(join(tmpdir(), "graphics-reset-"))
+const chromium = spawn(CHROME ?? CHROME_PATH ?? "chromium", [
+  "--headless", "--no-sandbox", "--remote-debugging-pipe", `--user-data-dir=${profile}`,
+  "--enable-gpu", "--use-angle=swiftshader", "--enable-unsafe-swiftshader",
+  "--ignore-gpu-blocklist", "--enable-gpu-rasterization",
+], { stdio: ["ignore", "ignore", "ignore", "pipe", "pipe"], timeout: 300_000 })
+
+const waiting = []
+let unread = ""
+chromium.stdio[4].setEncoding("utf8").on("data", text => {
+  const messages = (unread + text).split("\0")
+  unread = messages.pop()
+  for (const message of messages.map(each => JSON.parse(each))) waiting[message.id]?.(message)
+})
+
+// Sends a DevTools command.
+function send(method, params = {}, sessionId) {
+  return new Promise((resolve, reject) => {
+    const answer = ({ error, result }) => error ? reject(Error(error.message)) : resolve(result)
+    const id = waiting.push(answer) - 1
+    chromium.stdio[3].write(JSON.stringify({ id, method, params, sessionId }) + "\0")
+  })
+}
+
+// Gives a function that runs another in the tab.
+async function open({ address = "/", button }) {
+  const { browserContextId } = await send("Target.createBrowserContext")
+  const { targetId } = await send("Target.createTarget", { url: "about:blank", browserContextId })
+  const { sessionId } = await send("Target.attachToTarget", { targetId, flatten: true })
+  const tell = (method, params) => send(method, params, sessionId)
+  const run = async (code, argument) => {
+    const expression = `(${code})(${JSON.stringify(argument)})`
+    const answer = await tell("Runtime.evaluate", { expression, awaitPromise: true, returnByValue: true })
+    if (answer.exceptionDetails) throw Error(answer.result.description)
+    return answer.result.value
+  }
+
+  await tell("Emulation.setDeviceMetricsOverride", { width: 390, height: 664, deviceScaleFactor: 1, mobile: false })
+  await tell("Page.navigate", { url: `http://127.0.0.1:${PORT}${address}` })
+  while (!await run(() => document.querySelector("canvas") !== null)) await sleep(100)
+  if (button) await run(press, button)
+  return run
+}
+
+// These three run in the tab.
+
+function press(label) {
+  [...document.querySelectorAll("button")].find(button => button.textContent.includes(label)).click()
+}
+
+// This counts frames and not seconds, so that a slow machine gives the same answer.
+async function look() {
+  for (let frame = 0; frame < 3; frame++) await new Promise(requestAnimationFrame)
+
+  // Reading a canvas itself would make Chromium take it off the GPU.
+  const pixels = canvas => {
+    const pen = new OffscreenCanvas(canvas.width, canvas.height).getContext("2d")
+    pen.drawImage(canvas, 0, 0)
+    return pen.getImageData(0, 0, canvas.width, canvas.height).data
+  }
+
+  const stadium = pixels(document.querySelector("#stadium"))
+  return {
+    stadium: stadium.reduce((hash, byte) => (hash * 31 + byte) | 0, 0),
+    blank: [...document.querySelectorAll("canvas")].filter(each => !pixels(each).some(Boolean)).map(each => each.id),
+    words: [...document.querySelectorAll("h1, .scoreboard, .serve")].map(each => each.textContent),
+  }
+}
+
+function listen_for_reset() {
+  window.restored = Promise.all([...document.querySelectorAll("canvas")].map(canvas =>
+    new Promise(resolve => canvas.addEventListener("contextrestored", resolve))))
+}
+
+try {
+  const tab = await open({ button: "Play Pip" })
+  const before = await tab(look)
+  assert.deepEqual(before.blank, [])
+  await tab(listen_for_reset)
+  await send("Browser.crashGpuProcess")
+  await tab(() => window.restored.then(() => {}))
+  assert.deepEqual(await tab(look), before)
+} finally {
+  await Promise.all([once(chromium, "exit"), send("Browser.close")])
+  server.close()
+  rmSync(profile, { recursive: true, force: true, maxRetries: 5 })
+}
