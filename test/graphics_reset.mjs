@@ -1,6 +1,6 @@
 #!/usr/bin/env node
 // Resets Chromium's graphics under the built site, which a page test can't do, and checks that the
-// picture comes back.
+// whole picture comes back on each kind of screen.
 import assert from "node:assert/strict"
 import { spawn } from "node:child_process"
 import { once } from "node:events"
@@ -9,8 +9,20 @@ import { createServer } from "node:http"
 import { tmpdir } from "node:os"
 import { extname, join } from "node:path"
 import { setTimeout as sleep } from "node:timers/promises"
+import { isDeepStrictEqual } from "node:util"
 
-const { SITE, PORT, CHROME, CHROME_PATH } = process.env
+// The lobby's crowd holds still only with reduced motion.
+const screens = [
+  { name: "the lobby", motion: "reduce" },
+  { name: "a match", buttons: ["Play Pip"] },
+  { name: "a paused match", buttons: ["Play Pip", "Pause"], motion: "reduce" },
+  { name: "practice", buttons: ["Practice: 1 ball"] },
+  { name: "a replay", address: "/?rally=human-stare-share" },
+]
+
+const basket = { balls: [{ rally: "human-leaks-leaps", opponent: "rookie", stars: 0 }] }
+
+const { SITE, CHROME, CHROME_PATH } = process.env
 const types = { ".html": "text/html", ".js": "text/javascript", ".css": "text/css" }
 
 const server = createServer((request, response) => {
@@ -18,7 +30,8 @@ const server = createServer((request, response) => {
   readFile(join(SITE, path), (error, body) => {
     response.writeHead(error ? 404 : 200, { "content-type": types[extname(path)] ?? "" }).end(body)
   })
-}).listen(PORT, "127.0.0.1")
+}).listen(0, "127.0.0.1")
+await once(server, "listening")
 
 // Only a canvas that's on the GPU can be lost, so these flags give Chromium one in software.
 const profile = mkdtempSync(join(tmpdir(), "graphics-reset-"))
@@ -46,7 +59,7 @@ function send(method, params = {}, sessionId) {
 }
 
 // Gives a function that runs another in the tab.
-async function open({ address = "/", button }) {
+async function open({ address = "/", buttons = [], motion = "no-preference" }) {
   const { browserContextId } = await send("Target.createBrowserContext")
   const { targetId } = await send("Target.createTarget", { url: "about:blank", browserContextId })
   const { sessionId } = await send("Target.attachToTarget", { targetId, flatten: true })
@@ -59,16 +72,20 @@ async function open({ address = "/", button }) {
   }
 
   await tell("Emulation.setDeviceMetricsOverride", { width: 390, height: 664, deviceScaleFactor: 1, mobile: false })
-  await tell("Page.navigate", { url: `http://127.0.0.1:${PORT}${address}` })
+  await tell("Emulation.setEmulatedMedia", { features: [{ name: "prefers-reduced-motion", value: motion }] })
+  await tell("Page.enable")
+  await tell("Page.addScriptToEvaluateOnNewDocument", { source: `localStorage.basket = '${JSON.stringify(basket)}'` })
+  await tell("Page.navigate", { url: `http://127.0.0.1:${server.address().port}${address}` })
   while (!await run(() => document.querySelector("canvas") !== null)) await sleep(100)
-  if (button) await run(press, button)
+  for (const button of buttons) await run(press, button)
   return run
 }
 
 // These three run in the tab.
 
 function press(label) {
-  [...document.querySelectorAll("button")].find(button => button.textContent.includes(label)).click()
+  const buttons = [...document.querySelectorAll("button")]
+  buttons.find(button => (button.ariaLabel ?? button.textContent).includes(label)).click()
 }
 
 // This counts frames and not seconds, so that a slow machine gives the same answer.
@@ -96,13 +113,18 @@ function listen_for_reset() {
 }
 
 try {
-  const tab = await open({ button: "Play Pip" })
-  const before = await tab(look)
-  assert.deepEqual(before.blank, [])
-  await tab(listen_for_reset)
-  await send("Browser.crashGpuProcess")
-  await tab(() => window.restored.then(() => {}))
-  assert.deepEqual(await tab(look), before)
+  const tabs = await Promise.all(screens.map(open))
+  const in_each_tab = code => Promise.all(tabs.map(run => run(code)))
+  const before = await in_each_tab(look)
+  assert.deepEqual(before.flatMap(picture => picture.blank), [])
+  for (const reset of ["first", "second"]) {
+    await in_each_tab(listen_for_reset)
+    await send("Browser.crashGpuProcess")
+    await in_each_tab(() => window.restored.then(() => {}))
+    const after = await in_each_tab(look)
+    const changed = screens.filter((_, index) => !isDeepStrictEqual(after[index], before[index]))
+    assert(changed.length === 0, `the ${reset} reset changed ${changed.map(each => each.name).join(", ")}`)
+  }
 } finally {
   await Promise.all([once(chromium, "exit"), send("Browser.close")])
   server.close()
