@@ -11,7 +11,7 @@ for you to practice, and the computer serves you those that have earned a star.
 
     stet run --watch    # serves the page, and prints its address
     stet prove          # proves the claims
-    stet test           # runs the tests, which need Chromium
+    stet test --scripts # runs the tests, which need Chromium
     stet release        # writes the site to site/dist
 
 It's written in Stet, whose pages are experimental. It has only been tried in Chromium.
@@ -111,6 +111,14 @@ balls, which stay in the basket for practice:
 While your clock runs on a serve from the basket, the line below the call begins "From your basket." That
 stays beside a hint or a refusal. It isn't said during the toss, of a later shot, of a drawn serve or in
 practice.
+
+### The screen and its controls
+
+These always hold:
+
+- Whenever the browser can draw, you can see the court and its five lanes.
+
+If the browser resets its graphics, the whole picture is back in the next frame that it can draw.
 
 ### What's kept
 
@@ -240,6 +248,8 @@ an answer is right whenever there is one.
 - **Practice's screens:** the count, the stars, the list of returns and the round's figures, on phones too.
 - **When the browser asks before the page is left,** on every screen. A test's tab always agrees to go,
   so staying, and closing the tab, were checked by hand.
+- **That the picture comes back after a graphics reset.** test/graphics_reset.mjs crashes Chromium's GPU
+  process under the lobby, a match, a pause, practice and a replay.
 - **When a sound starts,** and that Mute asks for them all to stop.
 
 The rest of the drawing was checked by eye. The code for the sounds runs in the tests, but nobody has

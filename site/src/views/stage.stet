@@ -9,10 +9,15 @@ import ../state/picture
 
 data Backdrop { size: (Int, Int), pixel_ratio: F64, level: Level, cheer: F64 }
 
+// What the stadium's canvas shows, or none if it's blank.
+var painted: Backdrop? = none
+
 // The crowd is hundreds of shapes, so this paints only when something has changed.
 fn keep_stadium_painted(canvas: HTMLCanvasElement) {
   is_calm = Window.matches_media("(prefers-reduced-motion: reduce)")
-  var painted: Backdrop? = none
+
+  // A browser that has reset its graphics gives the canvas back blank.
+  canvas.on_contextrestored(_ => @painted = none)
   loop {
     _ = await Window.next_frame()
     wanted = Backdrop {
@@ -22,10 +27,10 @@ fn keep_stadium_painted(canvas: HTMLCanvasElement) {
       cheer: if is_calm { 0.0 } else { picture.cheer },
     }
 
-    if wanted == painted { continue }
+    if wanted == @painted { continue }
     blank = brush.prepare(canvas) else return
     stadium.paint(blank, venue_for(wanted.level), wanted.cheer)
-    painted = wanted
+    @painted = wanted
   }
 }
 
