@@ -1,9 +1,18 @@
-import test_tabs { BrowserTab, TestColor, becomes_true, css, open_tab, role, wait }
+import test_tabs { BrowserTab, TestColor, becomes_true, css, open_blank_tab, open_tab, role, wait }
 import ./rules/dictionary { all_words }
 
 // A low frame rate makes the long waits quick.
 pub fn open_page(address: Str = "/") -> BrowserTab {
   tab = open_tab(address)
+  tab.set_frame_rate(5)
+  tab
+}
+
+pub fn open_on_phone(width: Int, height: Int) -> BrowserTab {
+  tab = open_blank_tab()
+  tab.add_touch_screen()
+  tab.resize(width, height)
+  tab.visit("/")
   tab.set_frame_rate(5)
   tab
 }

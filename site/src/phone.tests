@@ -1,20 +1,11 @@
-import test_tabs { BrowserTab, css, open_blank_tab, wait }
+import test_tabs { BrowserTab, css, wait }
 import ./helpers {
-  let_time_run_out, rally_words, serve_until_returned, text_of, type_word, wait_for_turn,
+  let_time_run_out, open_on_phone, rally_words, serve_until_returned, text_of, type_word, wait_for_turn,
 }
 import ./practice_helpers { next_serve, play_first_game, store_balls }
 import ./rules/helpers as samples { ball_of }
 
 with test_tabs
-
-fn open_on_phone(width: Int, height: Int) -> BrowserTab {
-  tab = open_blank_tab()
-  tab.add_touch_screen()
-  tab.resize(width, height)
-  tab.visit("/")
-  tab.set_frame_rate(5)
-  tab
-}
 
 fn start_match_on_phone(width: Int, height: Int) -> BrowserTab {
   tab = open_on_phone(width, height)
