@@ -1,15 +1,20 @@
 import test_tabs { BrowserTab, becomes_true, css, role }
-import ./helpers { let_time_run_out, open_on_phone, open_page, quit, serve_until_returned }
+import ./practice_helpers { open_with_balls, return_ball, start_round, store_balls }
+import ./rules/helpers as samples { ball_of }
+import ./helpers {
+  serve, wait_for_turn, let_time_run_out, open_on_phone, open_page, quit, serve_until_returned,
+}
 
 with test_tabs
 
 const unsaved = "Your changes couldn't be saved on this device."
 
-// Whether no notice or toast lies over any part of the court, the call, the keys or Pause.
+// Whether nothing that floats or alerts lies over any part of the court, the call, the keys, Pause
+// or Resume.
 fn is_uncovered(tab: BrowserTab) -> Bool {
-  notices = css("#notices > *, .toast")
+  notices = css("[popover] > *, [role=alert]")
   if tab.texts(notices).is_empty() { return true }
-  needed = tab.bounding_boxes(css("#action, .call-bar, .keyboard button, [aria-label=Pause]"))
+  needed = tab.bounding_boxes(css("#action, .call-bar, .keyboard, [aria-label=Pause], dialog"))
   not tab.bounding_boxes(notices).any(notice => needed.any(part => notice.overlaps(part)))
 }
 
@@ -45,4 +50,58 @@ test "with storage full, the call, the hint and the point's result can all be re
   let_time_run_out(tab)
   expect tab.is_visible("Point to Pip") and tab.has_text(css("#detail"), "Out of time.")
   expect is_uncovered(tab)
+}
+
+table Notice  | text: Str {
+  failed_save | unsaved
+  link_copied | "Link copied"
+  bad_link    | "That link doesn't hold a legal rally."
+}
+
+// This ends in the lobby, with the notice still showing.
+fn bring_up(tab: BrowserTab, notice: Notice) {
+  match notice {
+    :failed_save => {
+      tab.set_storage_full(true)
+      tab.tap("Quick")
+    }
+    :link_copied => {
+      tab.visit("/?rally=human-stare-share")
+      tab.tap("Copy a link to this rally")
+      tab.tap("Try to beat it")
+    }
+    :bad_link => tab.visit("/?rally=human-stare-stare")
+  }
+}
+
+test "whatever notice is showing, it covers nothing at any stage of a match or a round" {
+  set_time_limit(180s)
+  (notice, way_in) = (each(Notice.all), each("Play Pip", "Practice: 1 ball"))
+  tab = open_on_phone(390, 664)
+  store_balls(tab, [ball_of("leaks leaps")])
+  bring_up(tab, notice)
+  expect tab.is_visible(notice.text)
+
+  // The notice may be over this button.
+  tab.press_in(way_in, "enter")
+  expect is_uncovered(tab)
+  tab.tap("Pause")
+  expect is_uncovered(tab)
+  tab.tap("Resume")
+  if way_in == "Play Pip" { serve(tab) }
+  expect wait_for_turn(tab) and is_uncovered(tab)
+  let_time_run_out(tab)
+  expect is_uncovered(tab)
+  quit(tab)
+  expect tab.is_visible(unsaved) == (notice == :failed_save)
+}
+
+test "a practice result that couldn't be saved is told of when the round ends" {
+  tab = open_with_balls([ball_of("leaks leaps")])
+  tab.set_storage_full(true)
+  start_round(tab)
+  return_ball(tab, "leads")
+  expect is_uncovered(tab)
+  tab.click("End the round")
+  expect tab.is_visible(unsaved)
 }
