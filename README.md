@@ -117,8 +117,13 @@ practice.
 These always hold:
 
 - Whenever the browser can draw, you can see the court and its five lanes.
+- While your clock runs, nothing covers what you need in order to return the ball.
 
 If the browser resets its graphics, the whole picture is back in the next frame that it can draw.
+
+No notice shows in a match or a round, even while it's paused. One that says your changes couldn't be
+saved waits for the results or the lobby, unless a later save has kept them. A passing one, such as "Link
+copied", runs out unseen.
 
 ### What's kept
 
@@ -250,6 +255,7 @@ an answer is right whenever there is one.
   so staying, and closing the tab, were checked by hand.
 - **That the picture comes back after a graphics reset.** test/graphics_reset.mjs crashes Chromium's GPU
   process under the lobby, a match, a pause, practice and a replay.
+- **That no notice covers a match or a round,** and that a failed save is told of afterward.
 - **When a sound starts,** and that Mute asks for them all to stop.
 
 The rest of the drawing was checked by eye. The code for the sounds runs in the tests, but nobody has

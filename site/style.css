@@ -65,6 +65,9 @@ button.primary { background: var(--ball); color: var(--ink); font-weight: 800 }
 dialog { --popover: var(--panel); --card: var(--panel); --background: var(--panel) }
 dialog::backdrop { backdrop-filter: blur(18px) }
 
+/* A phone has no room for a notice beside the game, so they all wait until the court is left. */
+.in-play :is(#notices, .toasts), .in-play ~ #notices { display: none }
+
 /* An upright phone stacks everything. */
 @media (max-width: 50rem) and (orientation: portrait) {
   .arena { grid-template: "stage" 35% "panel" minmax(0, 1fr) / minmax(0, 1fr) }

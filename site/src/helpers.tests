@@ -80,7 +80,7 @@ pub fn play_shots(tab: BrowserTab, count: Int) -> List<Text> {
 
 pub fn quit(tab: BrowserTab) {
   tab.click("Pause")
-  tab.click("Quit the match")
+  tab.click(css("dialog button", showing: "Quit"))
 }
 
 pub fn let_time_run_out(tab: BrowserTab) {
