@@ -1,6 +1,7 @@
-import test_tabs { css, wait }
-import ./helpers { open_on_phone, serve, start_match, text_of }
-import ./practice_helpers { play_out_point }
+import test_tabs { BrowserTab, css, wait }
+import ./helpers { open_on_phone, serve, start_match, text_of, type_word, wait_for_turn }
+import ./practice_helpers { play_out_point, return_ball, store_balls }
+import ./rules/helpers as samples { ball_of }
 
 with test_tabs
 
@@ -44,4 +45,88 @@ test "a double tap on \"Play Pip\" types nothing, and quick taps a second later 
   }
 
   expect text_of(tab, "#headline") == "You hit {offer}"
+}
+
+type Pointer = mouse | finger
+
+fn Pointer.go_down(self, tab: BrowserTab, target: Str, x: F64 = 10.0, y: F64 = 10.0) {
+  if self == :finger { return tab.finger_down(target, x, y) }
+  tab.point_at(target, x, y)
+  tab.pointer_down()
+}
+
+fn Pointer.come_up(self, tab: BrowserTab) {
+  if self == :finger { tab.finger_up() } else { tab.pointer_up() }
+}
+
+fn Pointer.press(self, tab: BrowserTab, target: Str) {
+  if self == :finger { tab.tap(target) } else { tab.click(target) }
+}
+
+// Each of the presses that can put the serves or the keys under the pointer.
+type FirstPress = play | next_point | rematch | outside_pause
+
+fn make_first_press(tab: BrowserTab, first: FirstPress, pointer: Pointer) {
+  tab.click("Quick")
+  if first == :play { return pointer.press(tab, "Play Pip") }
+  tab.press_in("Play Pip", "enter")
+  if first == :outside_pause {
+    tab.press("escape")
+    pointer.go_down(tab, css("dialog"), 100.0, 300.0)
+    return pointer.come_up(tab)
+  }
+
+  play_out_point(tab)
+  if first == :next_point { return pointer.press(tab, "Next point") }
+  while not tab.is_visible("Rematch") {
+    tab.press("enter")
+    if tab.count(css(".call-bar")) > 0 { play_out_point(tab) }
+  }
+
+  pointer.press(tab, "Rematch")
+}
+
+test "the serves and keys ignore a pointer for just 0.4 seconds, and never a real keyboard" {
+  set_time_limit(180s)
+  (first, pointer) = (each(FirstPress.all), each(Pointer.all))
+  tab = open_on_phone(390, 664)
+  make_first_press(tab, first, pointer)
+  offers = tab.texts(css(".serve"))
+  type_word(tab, "z")
+  tab.press_in("e", "space")
+  type_word(tab, "b")
+  for delay in [0ms, 390ms] {
+    wait(delay)
+    for target in [Text("q"), Text("Erase")] + offers { pointer.press(tab, target) }
+    tab.press("enter")
+  }
+
+  // A press counts from when it goes down.
+  pointer.go_down(tab, offers[1])
+  wait(20ms)
+  pointer.come_up(tab)
+  for key in ["r", "a"] { pointer.press(tab, key) }
+  expect text_of(tab, "#detail") == "ZEBRA isn't one of your three serves."
+  pointer.press(tab, offers[0])
+  expect text_of(tab, "#headline") == "You hit {offers[0]}"
+}
+
+test "a double tap that feeds a practice ball types nothing" {
+  tab = open_on_phone(390, 664)
+  store_balls(tab, [ball_of("leaks leaps"), ball_of("stare share")])
+  for (button, reply) in [("Practice: 2 balls", "leads"), ("Next ball", "shark")] {
+    tab.tap(button)
+    wait(390ms)
+    tab.tap("q")
+    expect wait_for_turn(tab)
+    return_ball(tab, reply)
+    expect text_of(tab, "#headline") == "You hit {reply.upper_ascii()}"
+  }
+}
+
+test "a key counts at once after a tap on Resume, since the clock may be running" {
+  tab = open_on_phone(390, 664)
+  tab.press("enter")
+  for target in ["z", "e", "Pause", "Resume", "b", "r", "a"] { tab.tap(target) }
+  expect text_of(tab, "#detail") == "ZEBRA isn't one of your three serves."
 }
