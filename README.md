@@ -118,12 +118,18 @@ These always hold:
 
 - Whenever the browser can draw, you can see the court and its five lanes.
 - While your clock runs, nothing covers what you need in order to return the ball.
+- One double click or double tap never also serves a word or types a letter.
 
 If the browser resets its graphics, the whole picture is back in the next frame that it can draw.
 
 No notice shows in a match or a round, even while it's paused. One that says your changes couldn't be
 saved waits for the results or the lobby, unless a later save has kept them. A passing one, such as "Link
 copied", runs out unseen.
+
+**For 0.4 seconds after a click or tap starts a match, a rematch or a point, a click or tap on a serve or
+an on-screen key does nothing.** A press counts from when it goes down. A real keyboard is never held up,
+and nor are quick taps on the keys after that. The ticket doesn't name it, but a click or tap outside the
+pause dialog starts the same 0.4 seconds, since it resumes play and may be over a key. "Resume" doesn't.
 
 ### What's kept
 
@@ -256,6 +262,7 @@ an answer is right whenever there is one.
 - **That the picture comes back after a graphics reset.** test/graphics_reset.mjs crashes Chromium's GPU
   process under the lobby, a match, a pause, practice and a replay.
 - **That no notice covers a match or a round,** and that a failed save is told of afterward.
+- **The 0.4 seconds after a click or tap,** for each way of starting them, with a mouse and a finger.
 - **When a sound starts,** and that Mute asks for them all to stop.
 
 The rest of the drawing was checked by eye. The code for the sounds runs in the tests, but nobody has

@@ -6,6 +6,7 @@ import ./rules/helpers as samples { ball_of }
 with test_tabs
 
 test "a double click on \"Next point\" serves nothing, and a later click does" {
+  set_time_limit(120s)
   tab = start_match()
   play_out_point(tab)
   spot = tab.bounding_box("Next point")

@@ -1,6 +1,7 @@
 import test_tabs { BrowserTab, css, wait }
 import ./helpers {
-  let_time_run_out, open_on_phone, rally_words, serve_until_returned, text_of, type_word, wait_for_turn,
+  let_time_run_out, open_on_phone, rally_words, serve_until_returned, text_of, type_word,
+  wait_for_turn,
 }
 import ./practice_helpers { next_serve, play_first_game, store_balls }
 import ./rules/helpers as samples { ball_of }
@@ -10,6 +11,9 @@ with test_tabs
 fn start_match_on_phone(width: Int, height: Int) -> BrowserTab {
   tab = open_on_phone(width, height)
   tab.tap("Play Pip")
+
+  // Until then, a tap would be taken for the second half of a double tap.
+  wait(500ms)
   tab
 }
 

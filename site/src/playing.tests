@@ -12,6 +12,7 @@ test "a serve is typed or picked from the three on offer" {
   expect offers.size == 3
   type_word(tab, "zebra")
   expect text_of(tab, "#detail") == "ZEBRA isn't one of your three serves."
+  wait(500ms)
   tab.click(offers[2])
   wait(1200ms)
   expect rally_words(tab) == [offers[2].lower_ascii()]

@@ -1,6 +1,7 @@
 // The bar below the court, which says what's happening and what to do next.
 import ../rules/commentary { Call }
 import ../rules/word { Word }
+import ../state/double_click
 import ../state/navigation
 import ../state/picture
 import ../state/session
@@ -19,16 +20,42 @@ pub view CallBar(call: Call, onward: Str, serves: List<Word> = []) {
       </p>
     </div>
     <div class="choices">
-      for served in serves {
-        <button class="serve" on.click={session.play(served)}>{served.upper_ascii()}</button>
-      }
+      for served in serves { <Serve served={served}/> }
       if session.point is some(point) and point.awaits_human() {
         seconds = point.flight.seconds_left()
         <p role="timer" class.fault={seconds <= 3}>"{seconds} s"</p>
       }
       if session.may_leave_point {
-        <button class="primary" autofocus on.click={navigation.leave_point()}>{onward}</button>
+        <button
+          class="primary"
+          autofocus
+          on.click={
+            double_click.ignore_rest_of(event)
+            navigation.leave_point()
+          }
+        >
+          {onward}
+        </button>
       }
     </div>
   </section>
+}
+
+// A pointer leaves the focus alone, or Enter would serve a word whose click had been ignored.
+view Serve(served: Word) {
+  var began_too_soon = false
+
+  // A press may be held for a while, and a finger that lands just outside may make only the click.
+  fn is_ignored(click: PointerEvent) -> Bool {
+    click.click_count > 0 and (@began_too_soon or double_click.is_ignored(click))
+  }
+
+  <button
+    class="serve"
+    on.pointerdown={@began_too_soon = double_click.is_ignored(event)}
+    on.mousedown={event.prevent_default()}
+    on.click={if not is_ignored(event) { session.play(served) }}
+  >
+    {served.upper_ascii()}
+  </button>
 }

@@ -2,6 +2,7 @@
 import icons { Icon }
 import widgets/dialog
 import ../rules/commentary { opponent_name }
+import ../state/double_click
 import ../state/navigation
 import ../state/profile
 import ../state/session
@@ -37,11 +38,13 @@ pub view CourtPanel(children: view()) {
   </aside>
 }
 
-// The Escape that opened this mustn't close it too, by repeating.
+// The Escape that opened this mustn't close it too, by repeating. A click outside closes it as
+// well, and may be over a key.
 pub view PauseDialog(quit_label: Str) {
   <dialog.Dialog
     aria-label="Paused"
     on.close={session.resume()}
+    on.click={if event.target_is_self { double_click.ignore_rest_of(event) }}
     on.keydown.escape={if event.repeat { event.prevent_default() }}
   >
     <h2>"Play is suspended"</h2>

@@ -1,5 +1,6 @@
 // Keys for a touch screen. The device's own keyboard would cover the court and correct the words.
 import icons { Icon }
+import ../state/double_click
 import ../state/session
 
 const rows = ["qwertyuiop", "asdfghjkl", "zxcvbnm"]
@@ -22,10 +23,12 @@ pub view Keyboard() {
 }
 
 // A key counts as it goes down, since a touch that slides, or overlaps another, makes no click. A
-// click counts only if no pointer made it, as when it comes from the space bar.
+// click counts only if no pointer made it, as when it comes from the space bar. A pointer leaves
+// the focus alone, or Enter would press the key again.
 view Key(on.press, children: view(), ...button) {
   <button
-    on.pointerdown={if event.button == 0 { on.press() }}
+    on.pointerdown={if event.button == 0 and not double_click.is_ignored(event) { on.press() }}
+    on.mousedown={event.prevent_default()}
     on.click={if event.click_count == 0 { on.press() }}
     ...
   >

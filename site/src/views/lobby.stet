@@ -4,6 +4,7 @@ import ../rules/commentary { opponent_name }
 import ../rules/dictionary { Level }
 import ../rules/timing { Pace, human_time }
 import ../rules/word { lane_count }
+import ../state/double_click
 import ../state/navigation
 import ../state/profile
 import ./help { HowToPlay, WordBook }
@@ -29,7 +30,14 @@ pub view Lobby() {
       />
       "A hint when half my time is gone"
     </label>
-    <button class="primary play" autofocus on.click={navigation.start_match()}>
+    <button
+      class="primary play"
+      autofocus
+      on.click={
+        double_click.ignore_rest_of(event)
+        navigation.start_match()
+      }
+    >
       "Play {opponent_name(profile.level)}"
     </button>
     <footer>

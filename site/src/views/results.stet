@@ -3,6 +3,7 @@ import ../rules/commentary { opponent_name }
 import ../rules/contest { Contest }
 import ../rules/score { Tally }
 import ../rules/statistics { Statistics }
+import ../state/double_click
 import ../state/navigation
 import ./practice_screen { PracticeButton }
 import ./replay { ReplayBadge, ReplayedWords }
@@ -20,7 +21,15 @@ pub view Results(finished: Contest) {
     </dl>
     // Neither takes the focus, or a second press of Enter would skip the replay.
     <div class="buttons">
-      <button class="primary" on.click={navigation.start_rematch()}>"Rematch"</button>
+      <button
+        class="primary"
+        on.click={
+          double_click.ignore_rest_of(event)
+          navigation.start_rematch()
+        }
+      >
+        "Rematch"
+      </button>
       <button on.click={navigation.show_lobby()}>"Change opponent"</button>
     </div>
     <PracticeButton/>
