@@ -1,5 +1,5 @@
 import test_tabs { BrowserTab, css, open_blank_tab }
-import ./helpers { let_time_run_out, serve_until_returned, text_of }
+import ./helpers { let_time_run_out, quit, serve_until_returned, text_of }
 import ./practice_helpers { offers_practice }
 
 with test_tabs
@@ -57,4 +57,63 @@ test "nothing is said on a first visit, or of one broken ball" {
   )
   tab = open_with(none, "\{\"balls\":[{balls.join(",")}]}")
   expect tab.is_visible("Practice: 2 balls") and damage_told(tab) == (false, false)
+}
+
+// Each of these is made from a good save. The last has a field that isn't of its type.
+fn spoil(saved: Str) -> List<Text> {
+  cuts = [0, 1, saved.size / 2, saved.size - 1].map(size => Text(saved[..size]))
+  cuts + [Text("{saved}}"), "null", "[]", "7", `{"balls":7,"beaten":7}`]
+}
+
+test "however a save is spoiled, the page says so of just that one, and leaves both as they are" {
+  set_time_limit(120s)
+  tab = open_with(none, none)
+  saves = spoil(profile).map(spoiled => (spoiled, Text(basket)))
+    + spoil(basket).map(spoiled => (Text(profile), spoiled))
+  for (saved_profile, saved_basket) in saves {
+    tab.store(:local, "profile", saved_profile, is_heard: false)
+    tab.store(:local, "basket", saved_basket, is_heard: false)
+    tab.reload()
+    expect damage_told(tab) == (saved_profile != profile, saved_basket != basket)
+    expect tab.stored(:local, "profile") == saved_profile
+    expect tab.stored(:local, "basket") == saved_basket
+  }
+}
+
+test "damage is told of wherever the page opens, in full view, and covers nothing" {
+  set_time_limit(120s)
+  (width, height) = each((320, 568), (568, 320), (1280, 800))
+  tab = open_with(wizard_profile, cut_basket)
+  tab.resize(width, height)
+  for address in ["/", "/?rally=human-stare-share"] {
+    tab.visit(address)
+    for words in [lost_profile, lost_basket] {
+      box = tab.bounding_box(css("p", text: words))
+      expect box.y >= 0.0 and box.y + box.height <= F64(height)
+      expect not tab.bounding_boxes(css("#action, .panel")).any(part => part.overlaps(box))
+    }
+  }
+}
+
+test "damage is told of until a save has replaced it, but not on the court" {
+  set_time_limit(120s)
+  tab = open_with(wizard_profile, cut_basket)
+  tab.click("Play Pip")
+  expect damage_told(tab) == (false, false)
+  quit(tab)
+  expect damage_told(tab) == (true, true)
+
+  // A save that fails replaces nothing.
+  tab.set_storage_full(true)
+  tab.click("Quick")
+  expect damage_told(tab) == (true, true)
+  tab.set_storage_full(false)
+  tab.click("Relaxed")
+  expect damage_told(tab) == (false, true)
+  tab.reload()
+  expect damage_told(tab) == (false, true)
+
+  // This is another tab's save.
+  tab.store(:local, "basket", basket)
+  expect damage_told(tab) == (false, false)
 }
