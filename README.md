@@ -140,6 +140,11 @@ question counts as any other stall does, for a quarter of a second at most. If t
 window's focus, as Chromium's does, a rally is paused too. "Quit the match" doesn't ask, and nothing is
 asked in practice.
 
+If the saved basket can't be read, or the saved settings, trophies and best rally can't, the page says
+which, below the court, until a new save has replaced it. That's on every screen but a match or a round.
+The other save is untouched. A ball or a best rally that breaks a rule, in a save that can still be read,
+is dropped quietly.
+
 ### The words
 
 The 4,930 words were written for this game and sorted into levels by judgment. They haven't been
@@ -252,6 +257,7 @@ an answer is right whenever there is one.
   broken saved ball is dropped while the rest stay. A browser has no lock on its storage, so a save could
   be lost to another tab's in the same few milliseconds. But a ball is paused in a tab that loses the
   focus, so one person can't have two in play.
+- **That a save that can't be read is told of,** until it's replaced.
 - **That only a miss changes the basket in a match.** The compiler does check that starting a point saves
   nothing.
 - **That practice changes no score, trophy or best rally.** Those come only from a match, and each page

@@ -70,7 +70,7 @@ dialog::backdrop { backdrop-filter: blur(18px) }
 
 /* An upright phone stacks everything. */
 @media (max-width: 50rem) and (orientation: portrait) {
-  .arena { grid-template: "stage" 35% "panel" minmax(0, 1fr) / minmax(0, 1fr) }
+  .arena { grid-template: "stage" minmax(0, 1fr) "call" auto "panel" 65% / minmax(0, 1fr) }
   .arena.in-play { grid-template: "panel" "stage" minmax(0, 1fr) "call" "keys" / minmax(0, 1fr) }
 }
 

@@ -3,6 +3,7 @@ import ./state/navigation
 import ./state/practice
 import ./state/projector
 import ./state/session
+import ./views/damage_report { DamageReport }
 import ./views/lobby { Lobby }
 import ./views/match_screen { MatchScreen }
 import ./views/practice_screen { PracticeScreen, RoundResults }
@@ -54,6 +55,7 @@ view Page() {
     on.keydown={press_key(event)}
   >
     <Stage/>
+    if navigation.screen != :court { <DamageReport/> }
     match navigation.screen {
       :lobby => <Lobby/>
       :court => {

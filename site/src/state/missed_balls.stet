@@ -8,6 +8,7 @@ import ../rules/saved_basket { SavedBasket }
 live saved = storage.slot("basket", SavedBasket {})
 
 pub live kept = saved_basket.parse(@saved.value)
+pub live is_unreadable = @saved.is_unreadable
 
 // A tab that was frozen may not have heard what another did.
 pub fn read_again() { @saved.read_again() }

@@ -26,6 +26,7 @@ pub live wants_hints = @saved.value.wants_hints
 pub live is_muted = @saved.value.is_muted
 pub live beaten = @saved.value.beaten
 pub live best_rally = highlight.parse(@saved.value.best_rally)
+pub live is_unreadable = @saved.is_unreadable
 
 pub fn choose_level(chosen: Level) { @saved.change(it => it.level = chosen) }
 
