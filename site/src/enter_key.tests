@@ -1,5 +1,7 @@
 import test_tabs { BrowserTab, css, role, wait }
 import ./helpers { let_time_run_out, serve_until_returned, start_match, text_of, type_word }
+import ./practice_helpers { open_with_balls, play_out_point, return_ball, start_round }
+import ./rules/helpers as samples { ball_of }
 
 with test_tabs
 
@@ -51,4 +53,48 @@ test "Enter presses a button that the keyboard has gone to since the last letter
   expect text_of(tab, "#headline") == "You hit {served}"
   tab.press_in("Pause", "enter")
   expect tab.is_visible("Play is suspended")
+}
+
+test "Enter starts the next point after a click on Mute, or on Pause and Resume" {
+  set_time_limit(120s)
+  tab = start_match()
+  play_out_point(tab)
+  tab.click("Mute")
+  tab.press("enter")
+  expect tab.attribute("Mute", "aria-pressed") == "true"
+  expect text_of(tab, "#headline") == "Your serve"
+
+  play_out_point(tab)
+  tab.click("Pause")
+  tab.click("Resume")
+  tab.press("enter")
+  expect text_of(tab, "#headline") == "Your serve" and not tab.is_visible("Play is suspended")
+}
+
+fn finish_first_ball() -> BrowserTab {
+  tab = open_with_balls([ball_of("leaks leaps"), ball_of("stare share")])
+  start_round(tab)
+  return_ball(tab, "leads")
+  tab
+}
+
+test "Enter feeds the next ball after a click on Mute" {
+  tab = finish_first_ball()
+  tab.click("Mute")
+  tab.press("enter")
+  expect tab.attribute("Mute", "aria-pressed") == "true"
+  expect text_of(tab, "#ball-number") == "Ball 2 of 2"
+}
+
+test "Enter switches the sound, and starts nothing, once Tab has reached Mute" {
+  set_time_limit(120s)
+  tab = start_match()
+  play_out_point(tab)
+  tab.click("Mute")
+  for _ in 0..5 {
+    if not tab.is_focused("Mute") { tab.press("shift+tab") }
+  }
+
+  tab.press("enter")
+  expect tab.attribute("Mute", "aria-pressed") == "false" and tab.is_visible("Next point")
 }
