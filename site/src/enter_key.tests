@@ -1,7 +1,9 @@
 import test_tabs { BrowserTab, css, role, wait }
-import ./helpers { let_time_run_out, serve_until_returned, start_match, text_of, type_word }
-import ./practice_helpers { open_with_balls, play_out_point, return_ball, start_round }
-import ./rules/helpers as samples { ball_of }
+import ./helpers {
+  let_time_run_out, open_on_phone, serve_until_returned, start_match, text_of, type_word,
+}
+import ./practice_helpers { open_with_balls, play_out_point, return_ball, start_round, store_balls }
+import ./rules/helpers as samples { ball_of, served_balls }
 
 with test_tabs
 
@@ -97,4 +99,42 @@ test "Enter switches the sound, and starts nothing, once Tab has reached Mute" {
 
   tab.press("enter")
   expect tab.attribute("Mute", "aria-pressed") == "false" and tab.is_visible("Next point")
+}
+
+// Presses a control, and leaves any pause that it began.
+fn press_and_return(tab: BrowserTab, target: Str, is_tap: Bool) {
+  for next in [target, "Resume"] {
+    if not tab.is_visible(next) { continue }
+    if is_tap { tab.tap(next) } else { tab.click(next) }
+  }
+}
+
+test "whatever is clicked or tapped between points or balls, Enter still goes on" {
+  set_time_limit(180s)
+  (is_tap, is_match) = (each(false, true), each(true, false))
+  tab = open_on_phone(390, 664)
+  store_balls(tab, served_balls(6))
+  tab.click("Quick")
+  tab.click(if is_match { "Play Pip" } else { "Practice: 6 balls" })
+  below_panel = if is_match { Text("q") } else { css(".returns h2") }
+  for target in [Text("Mute"), Text("Pause"), css(".rally ol"), css("#headline"), below_panel] {
+    play_out_point(tab)
+    press_and_return(tab, target, is_tap)
+    tab.press("enter")
+    expect tab.count(css(".call-bar .primary, dialog")) == 0
+  }
+
+  expect tab.attribute("Mute", "aria-pressed") == "true"
+}
+
+test "a button that Tab has reached still takes Enter after other buttons are clicked or tapped" {
+  set_time_limit(120s)
+  is_tap = each(false, true)
+  tab = open_on_phone(390, 664)
+  tab.press("enter")
+  offer = tab.texts(css(".serve"))[1]
+  tab.focus(offer)
+  for target in ["Mute", "Pause", "q", "Erase"] { press_and_return(tab, target, is_tap) }
+  tab.press("enter")
+  expect text_of(tab, "#headline") == "You hit {offer}"
 }
