@@ -131,6 +131,9 @@ an on-screen key does nothing.** A press counts from when it goes down. A real k
 and nor are quick taps on the keys after that. The ticket doesn't name it, but a click or tap outside the
 pause dialog starts the same 0.4 seconds, since it resumes play and may be over a key. "Resume" doesn't.
 
+After a click or tap on Mute, Pause, Resume or an on-screen key, Enter does what it would have done
+before, in practice too. A button that you reach with Tab takes Enter.
+
 ### What's kept
 
 The browser keeps your settings, the opponents you've beaten, your best rally and your basket, but a
@@ -269,6 +272,7 @@ an answer is right whenever there is one.
   process under the lobby, a match, a pause, practice and a replay.
 - **That no notice covers a match or a round,** and that a failed save is told of afterward.
 - **The 0.4 seconds after a click or tap,** for each way of starting them, with a mouse and a finger.
+- **What Enter does after a click or tap** on each part of a match's or a round's screen.
 - **When a sound starts,** and that Mute asks for them all to stop.
 
 The rest of the drawing was checked by eye. The code for the sounds runs in the tests, but nobody has

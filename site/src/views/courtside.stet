@@ -11,7 +11,8 @@ import ./rally_list { RallyList }
 // The children say how things stand, above the rally's words.
 pub view CourtPanel(children: view()) {
   <aside class="panel">
-    <header>
+    // A pointer leaves the focus where it is, so Enter does what it would have done before.
+    <header on.mousedown={event.prevent_default()}>
       <h1>"Five Lane Word Tennis"</h1>
       <button
         class="ghost icon"
