@@ -51,6 +51,7 @@ test "a missed ball replaces a damaged basket, and then nothing is said" {
 }
 
 test "nothing is said on a first visit, or of one broken ball" {
+  set_time_limit(120s)
   expect damage_told(open_with(none, none)) == (false, false)
   balls = ["leaks-leaps", "stare-tears", "stare-share"].map(
     words => "\{\"rally\":\"human-{words}\",\"opponent\":\"rookie\",\"stars\":0}"

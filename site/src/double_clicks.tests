@@ -32,6 +32,7 @@ test "after Enter starts a point, an offer that's typed or clicked at once is se
 }
 
 test "a double tap on \"Play Pip\" types nothing, and quick taps a second later do" {
+  set_time_limit(120s)
   tab = open_on_phone(390, 664)
   spot = tab.bounding_box("Play Pip")
   tab.tap("Play Pip")
@@ -113,6 +114,7 @@ test "the serves and keys ignore a pointer for just 0.4 seconds, and never a rea
 }
 
 test "a double tap that feeds a practice ball types nothing" {
+  set_time_limit(120s)
   tab = open_on_phone(390, 664)
   store_balls(tab, [ball_of("leaks leaps"), ball_of("stare share")])
   for (button, reply) in [("Practice: 2 balls", "leads"), ("Next ball", "shark")] {

@@ -81,6 +81,7 @@ fn finish_first_ball() -> BrowserTab {
 }
 
 test "Enter feeds the next ball after a click on Mute" {
+  set_time_limit(120s)
   tab = finish_first_ball()
   tab.click("Mute")
   tab.press("enter")

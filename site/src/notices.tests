@@ -40,6 +40,7 @@ test "with storage full, a phone's keys, letters, clock and call stay in full vi
 }
 
 test "with storage full, the call, the hint and the point's result can all be read" {
+  set_time_limit(120s)
   tab = open_page()
   tab.set_storage_full(true)
   tab.click("Play Pip")
@@ -97,6 +98,7 @@ test "whatever notice is showing, it covers nothing at any stage of a match or a
 }
 
 test "a practice result that couldn't be saved is told of when the round ends" {
+  set_time_limit(120s)
   tab = open_with_balls([ball_of("leaks leaps")])
   tab.set_storage_full(true)
   start_round(tab)

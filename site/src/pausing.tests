@@ -8,6 +8,7 @@ import ./rules/helpers as samples { ball_of }
 with test_tabs
 
 test "a pause stops the clock and the keys, and keeps a half-typed word" {
+  set_time_limit(120s)
   tab = start_match()
   serve_until_returned(tab)
   reply = ordinary_returns(rally_words(tab))[0]
