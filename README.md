@@ -130,6 +130,7 @@ copied", runs out unseen.
 an on-screen key does nothing.** A press counts from when it goes down. A real keyboard is never held up,
 and nor are quick taps on the keys after that. The ticket doesn't name it, but a click or tap outside the
 pause dialog starts the same 0.4 seconds, since it resumes play and may be over a key. "Resume" doesn't.
+As on any Stet page, a slower double click, of up to half a second, can't press a serve either.
 
 After a click or tap on Mute, Pause, Resume or an on-screen key, Enter does what it would have done
 before, in practice too. A button that you reach with Tab takes Enter.
@@ -280,14 +281,14 @@ listened to them.
 
 ## The code
 
-Everything is under site/src.
+Everything but the one script in test/ is under site/src.
 
 | Folder | What's in it |
 |-|-|
 | rules/ | Words, rallies, the clock, the computer, the score and practice, with all of the proofs |
 | scene/ | Where the ball and the players are at an instant, live or in a replay |
 | paint/ | Drawing a scene on the canvas |
-| state/ | The match, the round, the replay, the screen and what's saved |
+| state/ | The match, the round, the replay, the screen, double clicks and what's saved |
 | views/ | The markup and styles around the court, and the sounds |
 
 rules/rulebook.stet states a rally's rules a second time, for the claims to judge the code by. Keep the
@@ -300,4 +301,5 @@ changed, the computer's next serve reads it again, which takes about as long and
 The page uses Stet's look, icons, dialogs and toasts, and its data table for the word book and a ball's
 returns. It leaves out widgets/shortcuts, since the keys spell words and aren't commands, and
 widgets/tooltips, since a tooltip takes the Escape that should stop the clock. The scoreboard and the
-rally's words aren't data tables, since they have a fixed order and nothing to search.
+rally's words aren't data tables, since they have a fixed order and nothing to search. The words about a
+damaged save aren't a toast, since they have to go when it's replaced.
