@@ -41,6 +41,9 @@ const chromium = spawn(CHROME ?? CHROME_PATH ?? "chromium", [
   "--ignore-gpu-blocklist", "--enable-gpu-rasterization",
 ], { stdio: ["ignore", "ignore", "ignore", "pipe", "pipe"], timeout: 300_000 })
 
+// With nothing left to wait for, the script fails at once if Chromium goes early.
+chromium.on("exit", () => server.close())
+
 const waiting = []
 let unread = ""
 chromium.stdio[4].setEncoding("utf8").on("data", text => {
@@ -127,6 +130,5 @@ try {
   }
 } finally {
   await Promise.all([once(chromium, "exit"), send("Browser.close")])
-  server.close()
   rmSync(profile, { recursive: true, force: true, maxRetries: 5 })
 }
