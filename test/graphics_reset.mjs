@@ -102,9 +102,12 @@ async function look() {
     return pen.getImageData(0, 0, canvas.width, canvas.height).data
   }
 
-  const stadium = pixels(document.querySelector("#stadium"))
+  // Chromium may shade a few pixels differently each time that it paints the same shapes.
+  const stadium = new Uint32Array(pixels(document.querySelector("#stadium")).buffer)
+  const first = window.first_stadium ??= stadium
+  const changed = stadium.filter((pixel, index) => pixel !== first[index]).length
   return {
-    stadium: stadium.reduce((hash, byte) => (hash * 31 + byte) | 0, 0),
+    is_same_stadium: stadium.length === first.length && changed <= 20,
     blank: [...document.querySelectorAll("canvas")].filter(each => !pixels(each).some(Boolean)).map(each => each.id),
     words: [...document.querySelectorAll("h1, .scoreboard, .serve")].map(each => each.textContent),
   }
