@@ -1,6 +1,7 @@
 import test_tabs { css, open_tab, wait }
 import ./helpers {
-  colored_letters, far_court, lit_lanes, near_court, open_page, serve_until_returned, text_of,
+  colored_letters, court_color, far_court, lit_lanes, near_court, open_page, serve_until_returned,
+  text_of,
 }
 import ./practice_helpers { open_with_balls, start_round }
 import ./rules/helpers as samples { served_balls }
@@ -10,9 +11,7 @@ with test_tabs
 test "the first court is blue" {
   tab = open_tab("/")
   wait(100ms)
-  box = tab.bounding_box(css("#stadium"))
-  color = tab.color_at(css("#stadium"), box.width / 2.0, box.height * 0.65)
-  expect (color.r, color.g, color.b) == (0x2f, 0x74, 0xb5)
+  expect court_color(tab) == "#2f74b5"
 }
 
 test "the exhibition colors each changed letter, and lights its lane on the receiver's side" {

@@ -128,3 +128,10 @@ pub fn colored_letters(tab: BrowserTab) -> List<Int> {
   white = TestColor { r: 0xff, g: 0xfd, b: 0xf4, a: 0xff }
   [0, 1, 2, 3, 4].filter(lane => color_in_lane(tab, lane, 0.575, lift: 0.065) != white)
 }
+
+// The color of the court's surface, as "#2f74b5" is written.
+pub fn court_color(tab: BrowserTab) -> Text {
+  box = tab.bounding_box(css("#stadium"))
+  color = tab.color_at(css("#stadium"), box.width / 2.0, box.height * 0.65)
+  "#{color.r.hex(2)}{color.g.hex(2)}{color.b.hex(2)}"
+}

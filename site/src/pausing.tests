@@ -1,6 +1,7 @@
 import test_tabs { BrowserTab, css, wait }
 import ./helpers {
-  ordinary_returns, rally_words, serve, serve_until_returned, start_match, text_of, type_word,
+  let_time_run_out, ordinary_returns, rally_words, serve, serve_until_returned, start_match,
+  text_of, type_word,
 }
 import ./practice_helpers { open_with_balls, stars_shown, start_round }
 import ./rules/helpers as samples { ball_of }
@@ -66,6 +67,26 @@ test "leaving the tab pauses a rally" {
   tab.hide()
   tab.show()
   expect tab.is_visible("Play is suspended")
+}
+
+fn pauses_on_losing_focus(tab: BrowserTab) -> Bool {
+  tab.hide()
+  tab.show()
+  tab.is_visible("Play is suspended")
+}
+
+test "losing the focus pauses a match only during a rally, though Escape pauses a serve's choice" {
+  set_time_limit(120s)
+  tab = start_match()
+  expect not pauses_on_losing_focus(tab)
+  tab.press("escape")
+  expect tab.is_visible("Play is suspended")
+  tab.click("Resume")
+  serve_until_returned(tab)
+  expect pauses_on_losing_focus(tab)
+  tab.click("Resume")
+  let_time_run_out(tab)
+  expect tab.is_visible("Next point") and not pauses_on_losing_focus(tab)
 }
 
 test "Enter after a word doesn't press the button that has the focus" {

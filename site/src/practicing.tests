@@ -1,6 +1,7 @@
-import test_tabs { css, wait }
+import test_tabs { becomes_true, css, wait }
 import ./helpers {
-  let_time_run_out, lit_lanes, open_page, quit, rally_words, text_of, type_word, wait_for_turn,
+  court_color, let_time_run_out, lit_lanes, open_page, quit, rally_words, text_of, type_word,
+  wait_for_turn,
 }
 import ./practice_helpers {
   draw_ball, offers_practice, open_with_balls, return_ball, stars_shown, start_round, stored_balls,
@@ -147,4 +148,70 @@ test "a round that's left keeps its results so far, and nothing is asked" {
 
   expect tab.browser_messages() == [] and tab.is_visible("Practice: 12 balls")
   expect stored_balls(tab) == balls[2..] + [ball_of(balls[0].word(), stars: 1)] + balls[1..2]
+}
+
+test "each ball comes on its own opponent's court, and the last one's stays until the lobby" {
+  set_time_limit(120s)
+  (indigo, clay, grass) = ("#33308f", "#c2602f", "#3d8b40")
+  tab = open_with_balls([
+    ball_of("leaks leaps", opponent: :club),
+    ball_of("stare share", opponent: :pro),
+  ])
+  tab.click(css("button", showing: "Lexi"))
+  wait(400ms)
+  expect court_color(tab) == indigo
+  start_round(tab)
+  expect court_color(tab) == clay
+  return_ball(tab, "leads")
+  tab.press("enter")
+  expect wait_for_turn(tab) and court_color(tab) == grass
+  return_ball(tab, "shark")
+  tab.press("enter")
+  wait(400ms)
+  expect tab.is_visible("Round over") and court_color(tab) == grass
+  tab.click("Back to the lobby")
+  wait(400ms)
+  expect court_color(tab) == indigo
+}
+
+test "each ball of a round is told its own result, and the figures add them up" {
+  set_time_limit(120s)
+  tab = open_with_balls(
+    ["leaks leaps", "stare share", "mouth"].map(words => ball_of(words, stars: 1))
+  )
+  start_round(tab)
+  return_ball(tab, "leads")
+  expect text_of(tab, "#detail") == "That's its second star, so LEAPS is learned!"
+  tab.press("enter")
+  expect becomes_true(12s, () => text_of(tab, "#detail").starts_with("Coach: try"))
+  return_ball(tab, "shark")
+  expect text_of(tab, "#detail") == "The hint was showing, so its stars stay as they were."
+  tab.press("enter")
+  expect wait_for_turn(tab)
+  let_time_run_out(tab)
+  expect text_of(tab, "#detail") == "MOUTH goes to the back of the basket, with no stars."
+  tab.press("enter")
+  expect text_of(tab, ".figures > div") == "Returned 2 | Missed 1 | Learned 1"
+  expect stored_balls(tab) == [ball_of("stare share", stars: 1), ball_of("mouth")]
+}
+
+test "no letter, refusal or pause is left over for the next ball, or for a match" {
+  set_time_limit(120s)
+  tab = open_with_balls([ball_of("leaks leaps"), ball_of("stare share")])
+  start_round(tab)
+  type_word(tab, "zzzzzqq")
+  let_time_run_out(tab)
+  tab.press("enter")
+  expect wait_for_turn(tab)
+  expect text_of(tab, "#headline, #detail")
+    == "Change one letter of SHARE | You have 1 lane to run."
+  type_word(tab, "zzzzzqq")
+  expect text_of(tab, "#detail") == "ZZZZZ isn't in the word book."
+  quit(tab)
+  tab.click("Play Pip")
+  expect not tab.is_visible("Play is suspended")
+  expect text_of(tab, "#headline, #detail") == "Your serve | Type one of these words, or pick it."
+  offer = tab.texts(css(".serve"))[0]
+  type_word(tab, offer.lower_ascii())
+  expect text_of(tab, "#headline") == "You hit {offer}"
 }

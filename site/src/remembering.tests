@@ -117,6 +117,22 @@ test "a shorter rally doesn't replace a record that this tab hasn't heard of" {
   expect best_rally(tab) == "human-demon-lemon-melon"
 }
 
+test "a match's hint goes and comes back as another tab switches hints" {
+  set_time_limit(120s)
+  tab = helpers.start_match()
+  other = open_page()
+  serve_until_returned(tab)
+  wait(11s)
+  hint = text_of(tab, "#detail")
+  expect hint.starts_with("Coach: try")
+  other.click("A hint when half my time is gone")
+  wait(200ms)
+  expect not text_of(tab, "#detail").contains("Coach")
+  other.click("A hint when half my time is gone")
+  wait(200ms)
+  expect text_of(tab, "#detail") == hint
+}
+
 test "a choice in another tab doesn't change the match that's being played" {
   tab = helpers.start_match()
   helpers.choose_in_another_tab("Serif", "Relaxed")
