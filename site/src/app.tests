@@ -1,10 +1,11 @@
 import test_tabs { css, open_tab, wait }
-import ./helpers {
-  colored_letters, court_color, far_court, lit_lanes, near_court, open_page, serve_until_returned,
-  text_of,
-}
-import ./practice_helpers { open_with_balls, start_round }
-import ./rules/helpers as samples { served_balls }
+import ./rules/samples { served_balls }
+import ./rules/working_out { changed_lanes }
+import ./testing/court { let_time_run_out, rally_words }
+import ./testing/matches { serve_until_returned, start_match }
+import ./testing/pages { open_page, open_with_balls, text_of }
+import ./testing/pixels { colored_letters, court_color, far_court, lit_lanes, near_court }
+import ./testing/rounds { start_round }
 
 with test_tabs
 
@@ -39,8 +40,8 @@ test "the chosen opponent and pace are remembered, and are the ones played" {
   tab.click("Play Lexi")
   expect text_of(tab, ".line small") == "Legend · 4,930 words | Challenger · 4,930 words"
   serve_until_returned(tab)
-  played = helpers.rally_words(tab)
-  run = (helpers.changed_lanes(played[0], played[1])[0] - 2).abs()
+  played = rally_words(tab)
+  run = (changed_lanes(played[0], played[1])[0] - 2).abs()
   expect text_of(tab, "[role=timer]") == "{40 - 6 * run} s"
 }
 
@@ -56,7 +57,7 @@ test "each opponent shows its level and the size of its vocabulary" {
 }
 
 test "muting is remembered" {
-  tab = helpers.start_match()
+  tab = start_match()
   expect tab.attribute("Mute", "aria-pressed") == "false"
   tab.click("Mute")
   tab.reload()
@@ -84,13 +85,13 @@ test "the rules open and close" {
 
 test "random clicks, keys and reloads never break the page" {
   set_time_limit(120s)
-  helpers.start_match().run_random_steps(60)
+  start_match().run_random_steps(60)
 }
 
 test "random clicks, keys and reloads never break a round of practice" {
   set_time_limit(120s)
   tab = open_with_balls(served_balls(3))
   start_round(tab)
-  helpers.let_time_run_out(tab)
+  let_time_run_out(tab)
   tab.run_random_steps(40)
 }

@@ -1,12 +1,9 @@
 import test_tabs { BrowserTab, becomes_true, css, wait }
-import ./helpers {
-  let_time_run_out, open_page, quit, rally_words, text_of, type_word, wait_for_turn,
-}
-import ./practice_helpers {
-  next_serve, open_with_balls, play_first_game, play_out_point, return_ball, start_round,
-  store_balls, stored_balls,
-}
-import ./rules/helpers as samples { ball_of }
+import ./rules/samples { ball_of }
+import ./testing/court { let_time_run_out, quit, rally_words, type_word, wait_for_turn }
+import ./testing/matches { next_serve, play_first_game, play_out_point, start_match }
+import ./testing/pages { open_page, open_with_balls, store_balls, stored_balls, text_of }
+import ./testing/rounds { return_ball, start_round }
 
 with test_tabs
 
@@ -82,7 +79,7 @@ test "starred words are served from the front, once in a match and again in a re
 
 test "a missed serve replaces its ball at the back, and is then practiced as a serve" {
   set_time_limit(120s)
-  tab = helpers.start_match()
+  tab = start_match()
   play_first_game(tab)
   store_balls(tab, [ball_of(leaps, stars: 1), ball_of(bride, stars: 1)])
   expect next_serve(tab) == "leaps"
@@ -103,7 +100,7 @@ test "a missed serve replaces its ball at the back, and is then practiced as a s
 // A test can't choose its offers, so the basket is made to hold the first of them.
 test "a word that the person has served is skipped" {
   set_time_limit(120s)
-  tab = helpers.start_match()
+  tab = start_match()
   offer = tab.texts(css(".serve"))[0].lower_ascii()
   store_balls(tab, [ball_of(offer, stars: 1), ball_of(bride, stars: 1)])
   play_first_game(tab)
@@ -149,7 +146,7 @@ test "Pip passes over a word that's above its level or has too few returns, and 
 
 test "the serve goes by a round that another tab has just played" {
   set_time_limit(120s)
-  tab = helpers.start_match()
+  tab = start_match()
   play_first_game(tab)
   store_balls(tab, [ball_of(leaps, stars: 1), ball_of(bride)])
   other = open_page()
@@ -172,7 +169,7 @@ test "the serve goes by what's saved, even if this tab hasn't heard of it" {
 
 test "looking for a serve loses no ball that the browser had no room to save" {
   set_time_limit(120s)
-  tab = helpers.start_match()
+  tab = start_match()
   play_first_game(tab)
   store_balls(tab, [ball_of(leaps, stars: 1), ball_of(bride, stars: 1)])
   tab.set_storage_full(true)

@@ -1,6 +1,8 @@
 import test_tabs { BrowserTab, css, open_blank_tab }
-import ./helpers { let_time_run_out, quit, serve_until_returned, text_of }
-import ./practice_helpers { offers_practice }
+import ./testing/court { let_time_run_out, quit }
+import ./testing/matches { serve_until_returned }
+import ./testing/pages { text_of }
+import ./testing/rounds { offers_practice }
 
 with test_tabs
 

@@ -1,7 +1,9 @@
 import test_tabs { BrowserTab, css, wait }
-import ./helpers { open_on_phone, serve, start_match, text_of, type_word, wait_for_turn }
-import ./practice_helpers { play_out_point, return_ball, store_balls }
-import ./rules/helpers as samples { ball_of }
+import ./rules/samples { ball_of }
+import ./testing/court { type_word, wait_for_turn }
+import ./testing/matches { play_out_point, serve, start_match }
+import ./testing/pages { open_on_phone, store_balls, text_of }
+import ./testing/rounds { return_ball }
 
 with test_tabs
 

@@ -1,9 +1,9 @@
 import test_tabs { BrowserTab, css, role, wait }
-import ./helpers {
-  let_time_run_out, open_on_phone, serve_until_returned, start_match, text_of, type_word,
-}
-import ./practice_helpers { open_with_balls, play_out_point, return_ball, start_round, store_balls }
-import ./rules/helpers as samples { ball_of, served_balls }
+import ./rules/samples { ball_of, served_balls }
+import ./testing/court { let_time_run_out, type_word }
+import ./testing/matches { play_out_point, serve_until_returned, start_match }
+import ./testing/pages { open_on_phone, open_with_balls, store_balls, text_of }
+import ./testing/rounds { return_ball, start_round }
 
 with test_tabs
 

@@ -1,10 +1,9 @@
 import test_tabs { css, wait }
-import ./helpers { let_time_run_out, open_page, start_match, text_of, type_word, wait_for_turn }
-import ./practice_helpers {
-  draw_ball, offers_practice, open_with_balls, return_ball, stars_shown, start_round, store_balls,
-  stored_balls,
-}
-import ./rules/helpers as samples { ball_of }
+import ./rules/samples { ball_of }
+import ./testing/court { let_time_run_out, type_word, wait_for_turn }
+import ./testing/matches { draw_ball, start_match }
+import ./testing/pages { open_page, open_with_balls, store_balls, stored_balls, text_of }
+import ./testing/rounds { offers_practice, return_ball, stars_shown, start_round }
 
 with test_tabs
 

@@ -1,7 +1,7 @@
 import test_tabs { BrowserTab, css }
-import ./helpers {
-  let_time_run_out, open_page, quit, serve, serve_until_returned, start_match, wait_for_turn,
-}
+import ./testing/court { let_time_run_out, quit, wait_for_turn }
+import ./testing/matches { serve, serve_until_returned, start_match }
+import ./testing/pages { open_page }
 
 with test_tabs
 

@@ -1,7 +1,8 @@
 import test_tabs { role, wait }
-import ./helpers { let_time_run_out, quit, start_match }
-import ./practice_helpers { draw_ball, store_balls, stored_balls }
-import ./rules/helpers as samples { ball_of }
+import ./rules/samples { ball_of }
+import ./testing/court { let_time_run_out, quit }
+import ./testing/matches { draw_ball, start_match }
+import ./testing/pages { store_balls, stored_balls }
 
 with test_tabs
 

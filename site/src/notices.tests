@@ -1,9 +1,9 @@
 import test_tabs { BrowserTab, becomes_true, css, role }
-import ./practice_helpers { open_with_balls, return_ball, start_round, store_balls }
-import ./rules/helpers as samples { ball_of }
-import ./helpers {
-  serve, wait_for_turn, let_time_run_out, open_on_phone, open_page, quit, serve_until_returned,
-}
+import ./rules/samples { ball_of }
+import ./testing/court { let_time_run_out, quit, wait_for_turn }
+import ./testing/matches { serve, serve_until_returned }
+import ./testing/pages { open_on_phone, open_page, open_with_balls, store_balls }
+import ./testing/rounds { return_ball, start_round }
 
 with test_tabs
 

@@ -1,10 +1,10 @@
 import test_tabs { BrowserTab, css, wait }
-import ./helpers {
-  let_time_run_out, ordinary_returns, rally_words, serve, serve_until_returned, start_match,
-  text_of, type_word,
-}
-import ./practice_helpers { open_with_balls, stars_shown, start_round }
-import ./rules/helpers as samples { ball_of }
+import ./rules/samples { ball_of }
+import ./rules/working_out { ordinary_returns }
+import ./testing/court { let_time_run_out, rally_words, type_word }
+import ./testing/matches { serve, serve_until_returned, start_match }
+import ./testing/pages { open_with_balls, text_of }
+import ./testing/rounds { stars_shown, start_round }
 
 with test_tabs
 

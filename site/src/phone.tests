@@ -1,10 +1,8 @@
 import test_tabs { BrowserTab, css, wait }
-import ./helpers {
-  let_time_run_out, open_on_phone, rally_words, serve_until_returned, text_of, type_word,
-  wait_for_turn,
-}
-import ./practice_helpers { next_serve, play_first_game, store_balls }
-import ./rules/helpers as samples { ball_of }
+import ./rules/samples { ball_of }
+import ./testing/court { let_time_run_out, rally_words, type_word, wait_for_turn }
+import ./testing/matches { next_serve, play_first_game, serve_until_returned }
+import ./testing/pages { open_on_phone, store_balls, text_of }
 
 with test_tabs
 

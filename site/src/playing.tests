@@ -1,14 +1,15 @@
-import test_tabs { role, wait }
-import ./helpers {
-  changed_lanes, colored_letters, far_court, let_time_run_out, lit_lanes, ordinary_returns,
-  rally_words, serve, serve_until_returned, start_match, text_of, typed_lanes, type_word,
-}
+import test_tabs { css, role, wait }
+import ./rules/working_out { changed_lanes, ordinary_returns }
+import ./testing/court { let_time_run_out, rally_words, type_word }
+import ./testing/matches { serve, serve_until_returned, start_match }
+import ./testing/pages { open_page, text_of }
+import ./testing/pixels { colored_letters, far_court, lit_lanes, typed_lanes }
 
 with test_tabs
 
 test "a serve is typed or picked from the three on offer" {
   tab = start_match()
-  offers = tab.texts(test_tabs.css(".serve"))
+  offers = tab.texts(css(".serve"))
   expect offers.size == 3
   type_word(tab, "zebra")
   expect text_of(tab, "#detail") == "ZEBRA isn't one of your three serves."
@@ -82,7 +83,7 @@ test "letters show on the court as they're typed, and a refused word soon clears
 
 test "the coach gives a hint late in a turn, unless hints are turned off" {
   wants_hints = each(true, false)
-  tab = helpers.open_page()
+  tab = open_page()
   if not wants_hints { tab.click("A hint when half my time is gone") }
   tab.click("Play Pip")
   serve_until_returned(tab)

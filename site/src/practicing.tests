@@ -1,13 +1,11 @@
 import test_tabs { becomes_true, css, wait }
-import ./helpers {
-  court_color, let_time_run_out, lit_lanes, open_page, quit, rally_words, text_of, type_word,
-  wait_for_turn,
-}
-import ./practice_helpers {
-  draw_ball, offers_practice, open_with_balls, return_ball, stars_shown, start_round, stored_balls,
-}
 import ./rules/basket { Stars }
-import ./rules/helpers as samples { ball_of, served_balls }
+import ./rules/samples { ball_of, served_balls }
+import ./testing/court { let_time_run_out, quit, rally_words, type_word, wait_for_turn }
+import ./testing/matches { draw_ball }
+import ./testing/pages { open_page, open_with_balls, stored_balls, text_of }
+import ./testing/pixels { court_color, lit_lanes }
+import ./testing/rounds { offers_practice, return_ball, stars_shown, start_round }
 
 with test_tabs
 

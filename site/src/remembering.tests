@@ -1,8 +1,8 @@
 import test_tabs { BrowserTab, css, wait }
-import ./helpers {
-  changed_lanes, let_time_run_out, open_page, play_shots, quit, rally_words, serve_until_returned,
-  text_of,
-}
+import ./rules/working_out { changed_lanes }
+import ./testing/court { let_time_run_out, quit, rally_words }
+import ./testing/matches { play_shots, serve_until_returned, start_match }
+import ./testing/pages { choose_in_another_tab, open_page, text_of }
 
 with test_tabs
 
@@ -45,7 +45,7 @@ test "the best rally gives way only to a longer one, unless it breaks a rule" {
 
 test "a record rally is kept if the person leaves while their clock runs, and beats nobody" {
   set_time_limit(120s)
-  tab = helpers.start_match()
+  tab = start_match()
   _ = play_shots(tab, 4)
   if each(true, false) { quit(tab) } else { tab.reload() }
   expect tab.is_visible("Your best rally: 4 shots") and tab.count(css(".trophy")) == 0
@@ -88,7 +88,7 @@ test "however a rally is cut short, it's the best just if its words so far beat 
 }
 
 test "a word that the computer has chosen doesn't count until it's hit" {
-  tab = helpers.start_match()
+  tab = start_match()
   played = play_shots(tab, 1)
 
   // The toss takes 0.8 seconds, and the serve 2.5 more.
@@ -99,8 +99,8 @@ test "a word that the computer has chosen doesn't count until it's hit" {
 
 test "a shorter rally that's left in one tab doesn't replace a record from another" {
   set_time_limit(120s)
-  first = helpers.start_match()
-  second = helpers.start_match()
+  first = start_match()
+  second = start_match()
   record = play_shots(second, 3)
   second.close()
   _ = play_shots(first, 2)
@@ -119,7 +119,7 @@ test "a shorter rally doesn't replace a record that this tab hasn't heard of" {
 
 test "a match's hint goes and comes back as another tab switches hints" {
   set_time_limit(120s)
-  tab = helpers.start_match()
+  tab = start_match()
   other = open_page()
   serve_until_returned(tab)
   wait(11s)
@@ -134,8 +134,8 @@ test "a match's hint goes and comes back as another tab switches hints" {
 }
 
 test "a choice in another tab doesn't change the match that's being played" {
-  tab = helpers.start_match()
-  helpers.choose_in_another_tab("Serif", "Relaxed")
+  tab = start_match()
+  choose_in_another_tab("Serif", "Relaxed")
   serve_until_returned(tab)
   played = rally_words(tab)
   run = (changed_lanes(played[0], played[1])[0] - 2).abs()

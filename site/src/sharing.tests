@@ -1,5 +1,6 @@
 import test_tabs { wait }
-import ./helpers { open_page, rally_words, text_of }
+import ./testing/court { rally_words }
+import ./testing/pages { open_page, text_of }
 
 with test_tabs
 

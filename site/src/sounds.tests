@@ -1,7 +1,9 @@
 import test_tabs { wait }
-import ./helpers { let_time_run_out, serve_until_returned, start_match, type_word, wait_for_turn }
-import ./practice_helpers { open_with_balls, return_ball, start_round }
-import ./rules/helpers as samples { ball_of }
+import ./rules/samples { ball_of }
+import ./testing/court { let_time_run_out, type_word, wait_for_turn }
+import ./testing/matches { serve_until_returned, start_match }
+import ./testing/pages { open_with_balls }
+import ./testing/rounds { return_ball, start_round }
 import ./views/speakers { Speakers }
 
 with test_tabs, Speakers = FakeSpeakers {}

@@ -1,9 +1,9 @@
 import test_tabs { BrowserTab, becomes_true, css, wait }
-import ./helpers {
-  changed_lanes, let_time_run_out, open_page, ordinary_returns, rally_words, serve, start_match,
-  text_of, type_word, wait_for_turn,
-}
-import ./practice_helpers { start_round, stored_balls }
+import ./rules/working_out { changed_lanes, ordinary_returns }
+import ./testing/court { let_time_run_out, rally_words, type_word, wait_for_turn }
+import ./testing/matches { serve, serve_until_returned, start_match }
+import ./testing/pages { choose_in_another_tab, open_page, stored_balls, text_of }
+import ./testing/rounds { start_round }
 
 with test_tabs
 
@@ -48,7 +48,7 @@ test "a match ends with its figures and a replay of its best rally" {
   tab = start_match()
 
   // The trophy and the rematch go by the match that was played, and not by this.
-  helpers.choose_in_another_tab("Serif", "Relaxed")
+  choose_in_another_tab("Serif", "Relaxed")
   var best = List<Text>(), won = 0, lost = 0, own_run = 0, their_run = 0
   loop {
     words = play_point(tab, true)
@@ -74,7 +74,7 @@ test "a match ends with its figures and a replay of its best rally" {
   tab.click("Rematch")
   expect text_of(tab, ".games") == "0 | 0" and text_of(tab, "#headline") == "Your serve"
   expect text_of(tab, ".line strong") == "Pip | You"
-  helpers.serve_until_returned(tab)
+  serve_until_returned(tab)
   expect text_of(tab, "[role=timer]") == "{20 - 3 * runs_forced_by(tab, "Pip")} s"
 
   // The win and the rally are still there on the next visit.

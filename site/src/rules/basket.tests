@@ -1,4 +1,4 @@
-import ./helpers { ball_of, basket_of, rally_of, served_balls }
+import ./samples { ball_of, basket_of, rally_of, served_balls }
 
 const bride = "prime prize pride bride"
 

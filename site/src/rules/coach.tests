@@ -1,5 +1,5 @@
 import random
-import ./helpers { rally_of }
+import ./samples { rally_of }
 
 fn hint_after(words: Str, time: Int) -> Text? {
   var rng = random.new(1)

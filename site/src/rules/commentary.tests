@@ -1,6 +1,6 @@
 import random
 import ./basket { Ball }
-import ./helpers { ball_of, basket_of, rally_of }
+import ./samples { ball_of, basket_of, rally_of }
 
 fn struck(words: Str) -> Point {
   var rng = random.new(1)

@@ -1,6 +1,6 @@
-import ./helpers { rally_of }
 import ./point { Point }
 import ./rally { Side }
+import ./samples { rally_of }
 
 fn choices(text: Str, level: Level, server: Side = :human) -> List<Word?> {
   played = rally_of(text, server: server)

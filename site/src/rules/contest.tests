@@ -1,5 +1,5 @@
 import ./dictionary { all_words }
-import ./helpers { ball_of, basket_of, rally_of }
+import ./samples { ball_of, basket_of, rally_of }
 
 fn offered(contest: Contest) -> List<Word> {
   :choosing_serve(offers) = contest.phase else return []

@@ -1,4 +1,4 @@
-import ./helpers { ball_of }
+import ./samples { ball_of }
 
 // Each return's word, lane from 1, run and replies.
 fn listed(words: Str) -> Text {

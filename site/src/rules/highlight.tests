@@ -1,4 +1,4 @@
-import ./helpers { rally_of }
+import ./samples { rally_of }
 
 test "a tweener counts as three shots, and a tie isn't enough" {
   flashy = rally_of("demon lemon melon")

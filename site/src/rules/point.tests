@@ -1,5 +1,5 @@
-import ./helpers { rally_of }
 import ./rally { Refusal }
+import ./samples { rally_of }
 
 test "the person's clock starts when the ball is hit, and a late answer is ignored" {
   var rng = random.new(1)

@@ -1,4 +1,4 @@
-import ./helpers { rally_of }
+import ./samples { rally_of }
 
 test "a serve needs three legal returns" {
   expect Rally.serve(:human, "zebra") is none

@@ -1,6 +1,6 @@
-import ./helpers { ball_of, basket_of, served_balls }
 import ./point { toss_time }
 import ./rally { Refusal }
+import ./samples { ball_of, basket_of, served_balls }
 
 // A round of one ball, which has just been hit.
 fn feed(words: Str, pace: Pace = :standard, wants_hints: Bool = true) -> Round {

@@ -1,4 +1,4 @@
-import ./helpers { ball_of, basket_of, served_balls }
+import ./samples { ball_of, basket_of, served_balls }
 
 const leaps = `{"rally":"human-leaks-leaps","opponent":"pro","stars":1}`
 const mouth = `{"rally":"computer-mouth","opponent":"rookie","stars":0}`

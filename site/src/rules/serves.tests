@@ -1,6 +1,6 @@
 import ./dictionary { all_words }
-import ./helpers { ball_of, basket_of, rally_of }
 import ./highlight
+import ./samples { ball_of, basket_of, rally_of }
 
 fn count_changes(from: Word, to: Word) -> Int { [0, 1, 2, 3, 4].count(i => from[i] != to[i]) }
 

@@ -1,4 +1,4 @@
-import ./helpers { rally_of }
+import ./samples { rally_of }
 
 test "each figure goes to the side that earned it" {
   // In the first, the computer runs 0, 1 and 3 lanes, and the person 2 and 3.

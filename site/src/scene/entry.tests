@@ -1,6 +1,6 @@
 import random
-import ../rules/helpers { rally_of }
 import ../rules/point { toss_time }
+import ../rules/samples { rally_of }
 
 test "the arrows start from the opponent's lane, and the ring shows the time that's left" {
   // The computer hit SPARE from lane 1, and the person has 11 seconds to run there from lane 4.

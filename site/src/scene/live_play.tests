@@ -1,7 +1,7 @@
 import random
-import ../rules/helpers { rally_of }
 import ../rules/point { swing_time, toss_time }
 import ../rules/rally { Rally, Side }
+import ../rules/samples { rally_of }
 import ../rules/word { is_anagram }
 import ./scene { Figure }
 

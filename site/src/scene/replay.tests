@@ -1,5 +1,5 @@
-import ../rules/helpers { rally_of }
 import ../rules/rally { Side }
+import ../rules/samples { rally_of }
 
 test "a replay shows each word in turn" {
   rally = rally_of("shark share stare spare pears")

@@ -1,3 +1,4 @@
+// Rallies, balls and baskets for the tests, from their words.
 import ./basket { Ball, Basket, Stars }
 import ./dictionary { Level, all_words }
 import ./rally { Rally, Side }
