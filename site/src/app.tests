@@ -1,6 +1,6 @@
 import test_tabs { css, open_tab, wait }
 import ./rules/samples { served_balls }
-import ./rules/working_out { changed_lanes }
+import ./rules/working_out { first_return_run }
 import ./testing/court { let_time_run_out, rally_words }
 import ./testing/matches { serve_until_returned, start_match }
 import ./testing/pages { open_page, open_with_balls, text_of }
@@ -35,13 +35,15 @@ test "the chosen opponent and pace are remembered, and are the ones played" {
   expect text_of(tab, ".paces small") == "20 seconds if you needn't move, 8 to cross the court."
   tab.click(css("button", showing: "Lexi"))
   tab.click("Relaxed")
+  expect tab.stored(:local, "profile")
+    == `{"level":"legend","pace":"relaxed","wants_hints":true,"is_muted":false,"beaten":[],`
+      + `"best_rally":""}`
   tab.reload()
   expect text_of(tab, ".paces small") == "40 seconds if you needn't move, 16 to cross the court."
   tab.click("Play Lexi")
   expect text_of(tab, ".line small") == "Legend · 4,930 words | Challenger · 4,930 words"
   serve_until_returned(tab)
-  played = rally_words(tab)
-  run = (changed_lanes(played[0], played[1])[0] - 2).abs()
+  run = first_return_run(rally_words(tab))
   expect text_of(tab, "[role=timer]") == "{40 - 6 * run} s"
 }
 

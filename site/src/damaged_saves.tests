@@ -1,7 +1,7 @@
-import test_tabs { BrowserTab, css, open_blank_tab }
+import test_tabs { BrowserTab, css }
 import ./testing/court { let_time_run_out, quit }
 import ./testing/matches { serve_until_returned }
-import ./testing/pages { text_of }
+import ./testing/pages { open_with_saves, text_of }
 import ./testing/rounds { offers_practice }
 
 with test_tabs
@@ -14,15 +14,6 @@ const basket = `{"balls":[{"rally":"human-leaks-leaps","opponent":"rookie","star
 const cut_basket = basket[..basket.size - 9]
 const wizard_profile = profile.replace(`"level":"rookie"`, `"level":"wizard"`)
 
-fn open_with(saved_profile: Str?, saved_basket: Str?) -> BrowserTab {
-  tab = open_blank_tab()
-  tab.store(:local, "profile", saved_profile)
-  tab.store(:local, "basket", saved_basket)
-  tab.visit("/")
-  tab.set_frame_rate(5)
-  tab
-}
-
 // Whether the page says that the profile couldn't be read, and whether it says that of the basket.
 fn damage_told(tab: BrowserTab) -> (Bool, Bool) {
   (tab.is_visible(lost_profile), tab.is_visible(lost_basket))
@@ -31,9 +22,9 @@ fn damage_told(tab: BrowserTab) -> (Bool, Bool) {
 test "the page says which save it couldn't read, and keeps the other" {
   set_time_limit(120s)
   (has_profile, has_basket) = (each(true, false), each(false, true))
-  tab = open_with(
-    if has_profile { profile } else { wizard_profile },
-    if has_basket { basket } else { cut_basket },
+  tab = open_with_saves(
+    profile: if has_profile { profile } else { wizard_profile },
+    basket: if has_basket { basket } else { cut_basket },
   )
 
   expect damage_told(tab) == (not has_profile, not has_basket)
@@ -44,7 +35,7 @@ test "the page says which save it couldn't read, and keeps the other" {
 
 test "a missed ball replaces a damaged basket, and then nothing is said" {
   set_time_limit(120s)
-  tab = open_with(profile, cut_basket)
+  tab = open_with_saves(profile: profile, basket: cut_basket)
   tab.click("Play Pip")
   serve_until_returned(tab)
   let_time_run_out(tab)
@@ -54,11 +45,11 @@ test "a missed ball replaces a damaged basket, and then nothing is said" {
 
 test "nothing is said on a first visit, or of one broken ball" {
   set_time_limit(120s)
-  expect damage_told(open_with(none, none)) == (false, false)
+  expect damage_told(open_with_saves()) == (false, false)
   balls = ["leaks-leaps", "stare-tears", "stare-share"].map(
     words => "\{\"rally\":\"human-{words}\",\"opponent\":\"rookie\",\"stars\":0}"
   )
-  tab = open_with(none, "\{\"balls\":[{balls.join(",")}]}")
+  tab = open_with_saves(basket: "\{\"balls\":[{balls.join(",")}]}")
   expect tab.is_visible("Practice: 2 balls") and damage_told(tab) == (false, false)
 }
 
@@ -70,7 +61,7 @@ fn spoil(saved: Str) -> List<Text> {
 
 test "however a save is spoiled, the page says so of just that one, and leaves both as they are" {
   set_time_limit(120s)
-  tab = open_with(none, none)
+  tab = open_with_saves()
   saves = spoil(profile).map(spoiled => (spoiled, Text(basket)))
     + spoil(basket).map(spoiled => (Text(profile), spoiled))
   for (saved_profile, saved_basket) in saves {
@@ -86,7 +77,7 @@ test "however a save is spoiled, the page says so of just that one, and leaves b
 test "damage is told of wherever the page opens, in full view, and covers nothing" {
   set_time_limit(120s)
   (width, height) = each((320, 568), (568, 320), (1280, 800))
-  tab = open_with(wizard_profile, cut_basket)
+  tab = open_with_saves(profile: wizard_profile, basket: cut_basket)
   tab.resize(width, height)
   for address in ["/", "/?rally=human-stare-share"] {
     tab.visit(address)
@@ -100,7 +91,7 @@ test "damage is told of wherever the page opens, in full view, and covers nothin
 
 test "damage is told of until a save has replaced it, but not on the court" {
   set_time_limit(120s)
-  tab = open_with(wizard_profile, cut_basket)
+  tab = open_with_saves(profile: wizard_profile, basket: cut_basket)
   tab.click("Play Pip")
   expect damage_told(tab) == (false, false)
   quit(tab)

@@ -3,6 +3,7 @@ import ./rules/samples { ball_of }
 import ./testing/court { type_word, wait_for_turn }
 import ./testing/matches { play_out_point, serve, start_match }
 import ./testing/pages { open_on_phone, store_balls, text_of }
+import ./testing/pointers { Pointer }
 import ./testing/rounds { return_ball }
 
 with test_tabs
@@ -49,22 +50,6 @@ test "a double tap on \"Play Pip\" types nothing, and quick taps a second later 
   }
 
   expect text_of(tab, "#headline") == "You hit {offer}"
-}
-
-type Pointer = mouse | finger
-
-fn Pointer.go_down(self, tab: BrowserTab, target: Str, x: F64 = 10.0, y: F64 = 10.0) {
-  if self == :finger { return tab.finger_down(target, x, y) }
-  tab.point_at(target, x, y)
-  tab.pointer_down()
-}
-
-fn Pointer.come_up(self, tab: BrowserTab) {
-  if self == :finger { tab.finger_up() } else { tab.pointer_up() }
-}
-
-fn Pointer.press(self, tab: BrowserTab, target: Str) {
-  if self == :finger { tab.tap(target) } else { tab.click(target) }
 }
 
 // Each of the presses that can put the serves or the keys under the pointer.

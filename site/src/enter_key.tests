@@ -3,6 +3,7 @@ import ./rules/samples { ball_of, served_balls }
 import ./testing/court { let_time_run_out, type_word }
 import ./testing/matches { play_out_point, serve_until_returned, start_match }
 import ./testing/pages { open_on_phone, open_with_balls, store_balls, text_of }
+import ./testing/pointers { Pointer }
 import ./testing/rounds { return_ball, start_round }
 
 with test_tabs
@@ -103,16 +104,15 @@ test "Enter switches the sound, and starts nothing, once Tab has reached Mute" {
 }
 
 // Presses a control, and leaves any pause that it began.
-fn press_and_return(tab: BrowserTab, target: Str, is_tap: Bool) {
+fn press_and_return(tab: BrowserTab, target: Str, pointer: Pointer) {
   for next in [target, "Resume"] {
-    if not tab.is_visible(next) { continue }
-    if is_tap { tab.tap(next) } else { tab.click(next) }
+    if tab.is_visible(next) { pointer.press(tab, next) }
   }
 }
 
 test "whatever is clicked or tapped between points or balls, Enter still goes on" {
   set_time_limit(180s)
-  (is_tap, is_match) = (each(false, true), each(true, false))
+  (pointer, is_match) = (each(Pointer.all), each(true, false))
   tab = open_on_phone(390, 664)
   store_balls(tab, served_balls(6))
   tab.click("Quick")
@@ -120,7 +120,7 @@ test "whatever is clicked or tapped between points or balls, Enter still goes on
   below_panel = if is_match { Text("q") } else { css(".returns h2") }
   for target in [Text("Mute"), Text("Pause"), css(".rally ol"), css("#headline"), below_panel] {
     play_out_point(tab)
-    press_and_return(tab, target, is_tap)
+    press_and_return(tab, target, pointer)
     tab.press("enter")
     expect tab.count(css(".call-bar .primary, dialog")) == 0
   }
@@ -130,12 +130,12 @@ test "whatever is clicked or tapped between points or balls, Enter still goes on
 
 test "a button that Tab has reached still takes Enter after other buttons are clicked or tapped" {
   set_time_limit(120s)
-  is_tap = each(false, true)
+  pointer = each(Pointer.all)
   tab = open_on_phone(390, 664)
   tab.press("enter")
   offer = tab.texts(css(".serve"))[1]
   tab.focus(offer)
-  for target in ["Mute", "Pause", "q", "Erase"] { press_and_return(tab, target, is_tap) }
+  for target in ["Mute", "Pause", "q", "Erase"] { press_and_return(tab, target, pointer) }
   tab.press("enter")
   expect text_of(tab, "#headline") == "You hit {offer}"
 }

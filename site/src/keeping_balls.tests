@@ -2,7 +2,9 @@ import test_tabs { css, wait }
 import ./rules/samples { ball_of }
 import ./testing/court { let_time_run_out, type_word, wait_for_turn }
 import ./testing/matches { draw_ball, start_match }
-import ./testing/pages { open_page, open_with_balls, store_balls, stored_balls, text_of }
+import ./testing/pages {
+  open_page, open_with_balls, open_with_saves, store_balls, stored_balls, text_of,
+}
 import ./testing/rounds { offers_practice, return_ball, stars_shown, start_round }
 
 with test_tabs
@@ -79,10 +81,7 @@ test "what was saved before there were baskets opens as it was, whatever is in t
   )
   (saved, count) =
     each((none, 0), (some(Text("[oops")), 0), (some("\{\"balls\":[{balls.join(",")}]}"), 1))
-  tab = open_page()
-  tab.store(:local, "profile", profile)
-  tab.store(:local, "basket", saved)
-  tab.reload()
+  tab = open_with_saves(profile: profile, basket: saved)
   expect text_of(tab, ".play, button:has(.trophy) strong") == "Dot | Play Serif"
   expect tab.attribute("Quick", "aria-pressed") == "true" and not tab.is_checked(css("input"))
   expect tab.is_visible("Your best rally: 3 shots") and offers_practice(tab) == (count > 0)

@@ -1,6 +1,6 @@
 import test_tabs { BrowserTab, css }
 import ./testing/court { let_time_run_out, quit, wait_for_turn }
-import ./testing/matches { serve, serve_until_returned, start_match }
+import ./testing/matches { play_out_point, serve, serve_until_returned, start_match }
 import ./testing/pages { open_page }
 
 with test_tabs
@@ -35,12 +35,6 @@ table Stage      | asks: Bool {
   own_replay     | false
 }
 
-fn lose_point(tab: BrowserTab) {
-  if tab.count(css(".serve")) > 0 { serve(tab) }
-  _ = wait_for_turn(tab)
-  let_time_run_out(tab)
-}
-
 // Moves on from the stage before.
 fn reach(tab: BrowserTab, stage: Stage) {
   match stage {
@@ -56,14 +50,14 @@ fn reach(tab: BrowserTab, stage: Stage) {
     :second_offer => tab.click("Next point")
     :computers_toss => {
       while not tab.is_visible("Lexi serves") {
-        lose_point(tab)
+        play_out_point(tab)
         tab.click("Next point")
       }
     }
     :won => {
       while not tab.is_visible("See the best rally") {
         if tab.is_visible("Next point") { tab.click("Next point") }
-        lose_point(tab)
+        play_out_point(tab)
       }
     }
     :results => tab.click("See the best rally")

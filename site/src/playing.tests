@@ -1,5 +1,5 @@
 import test_tabs { css, role, wait }
-import ./rules/working_out { changed_lanes, ordinary_returns }
+import ./rules/working_out { changed_lanes, first_return_run, ordinary_returns }
 import ./testing/court { let_time_run_out, rally_words, type_word }
 import ./testing/matches { serve, serve_until_returned, start_match }
 import ./testing/pages { open_page, text_of }
@@ -24,7 +24,7 @@ test "the clock starts from the length of the run, and a return flies down its l
   tab = start_match()
   serve_until_returned(tab)
   played = rally_words(tab)
-  run = (changed_lanes(played[0], played[1])[0] - 2).abs()
+  run = first_return_run(played)
   expect tab.texts(role(:timer)) == ["{20 - 3 * run} s"]
   wait(3s)
   expect tab.texts(role(:timer)) == ["{17 - 3 * run} s"]
@@ -143,8 +143,7 @@ test "a key that's held down types one letter" {
 test "a stall in the browser costs only a quarter of a second" {
   tab = start_match()
   serve_until_returned(tab)
-  played = rally_words(tab)
-  run = (changed_lanes(played[0], played[1])[0] - 2).abs()
+  run = first_return_run(rally_words(tab))
   tab.set_frame_rate(1)
   wait(25s)
   expect tab.texts(role(:timer)) == ["{14 - 3 * run} s"]

@@ -1,21 +1,13 @@
 import test_tabs { BrowserTab, css, wait }
-import ./rules/working_out { changed_lanes }
+import ./rules/working_out { first_return_run }
 import ./testing/court { let_time_run_out, quit, rally_words }
 import ./testing/matches { play_shots, serve_until_returned, start_match }
-import ./testing/pages { choose_in_another_tab, open_page, text_of }
+import ./testing/pages { choose_in_another_tab, open_page, open_with_saves, text_of }
 
 with test_tabs
 
-fn open_with_best(rally: Str) -> BrowserTab {
-  tab = open_page()
-  tab.click("Quick")
-  name = tab.stored_keys(:local)[0]
-  saved = tab.stored(:local, name) else panic("nothing was saved")
-  expect saved.contains(`"best_rally":""`)
-  tab.store(:local, name, saved.replace(`"best_rally":""`, "\"best_rally\":\"{rally}\""))
-  tab.reload()
-  tab
-}
+// The quick pace shortens the waits.
+fn profile_with_best(rally: Str) -> Text { "\{\"pace\":\"quick\",\"best_rally\":\"{rally}\"}" }
 
 // The link to the best rally, less the page's address.
 fn best_rally(tab: BrowserTab) -> Text {
@@ -34,7 +26,7 @@ test "the best rally gives way only to a longer one, unless it breaks a rule" {
     ("human-stare-share-stare", false),
   )
 
-  tab = open_with_best(earlier)
+  tab = open_with_saves(profile: profile_with_best(earlier))
   tab.click("Play Pip")
   serve_until_returned(tab)
   played = rally_words(tab)
@@ -77,7 +69,7 @@ test "however a rally is cut short, it's the best just if its words so far beat 
   )
 
   // Pip would miss before the rally was long enough.
-  tab = open_with_best(earlier)
+  tab = open_with_saves(profile: profile_with_best(earlier))
   tab.click(css("button", showing: "Lexi"))
   tab.click("Play Lexi")
   played = play_shots(tab, shots)
@@ -109,7 +101,7 @@ test "a shorter rally that's left in one tab doesn't replace a record from anoth
 }
 
 test "a shorter rally doesn't replace a record that this tab hasn't heard of" {
-  tab = open_with_best("")
+  tab = open_with_saves(profile: profile_with_best(""))
   tab.click("Play Pip")
   tab.store(:local, "profile", `{"best_rally":"human-demon-lemon-melon"}`, is_heard: false)
   _ = play_shots(tab, 1)
@@ -137,8 +129,7 @@ test "a choice in another tab doesn't change the match that's being played" {
   tab = start_match()
   choose_in_another_tab("Serif", "Relaxed")
   serve_until_returned(tab)
-  played = rally_words(tab)
-  run = (changed_lanes(played[0], played[1])[0] - 2).abs()
+  run = first_return_run(rally_words(tab))
   expect text_of(tab, ".line small") == "Rookie · 1,216 words | Challenger · 4,930 words"
   expect text_of(tab, "[role=timer]") == "{20 - 3 * run} s"
 

@@ -1,29 +1,15 @@
 import test_tabs { BrowserTab, becomes_true, css, wait }
-import ./rules/working_out { changed_lanes, ordinary_returns }
-import ./testing/court { let_time_run_out, rally_words, type_word, wait_for_turn }
-import ./testing/matches { serve, serve_until_returned, start_match }
+import ./rules/working_out { changed_lanes, count_changes }
+import ./testing/court { rally_words }
+import ./testing/matches { play_out_point, serve_until_returned, start_match }
 import ./testing/pages { choose_in_another_tab, open_page, stored_balls, text_of }
 import ./testing/rounds { start_round }
 
 with test_tabs
 
-// Returns the point's words. Someone who is trying plays the rarest return of every ball.
-fn play_point(tab: BrowserTab, is_trying: Bool) -> List<Text> {
-  if tab.count(css(".serve")) > 0 { serve(tab) }
-  while wait_for_turn(tab) {
-    if is_trying and ordinary_returns(rally_words(tab)).last() is some(reply) {
-      type_word(tab, reply)
-    } else {
-      let_time_run_out(tab)
-    }
-  }
-
-  rally_words(tab)
-}
-
 fn count_anagrams(words: [Text]) -> Int {
   var count = 0
-  for i in 1..words.size { count += Int(changed_lanes(words[i - 1], words[i]).size > 1) }
+  for i in 1..words.size { count += Int(count_changes(words[i - 1], words[i]) > 1) }
   count
 }
 
@@ -51,7 +37,8 @@ test "a match ends with its figures and a replay of its best rally" {
   choose_in_another_tab("Serif", "Relaxed")
   var best = List<Text>(), won = 0, lost = 0, own_run = 0, their_run = 0
   loop {
-    words = play_point(tab, true)
+    play_out_point(tab, is_trying: true)
+    words = rally_words(tab)
     if words.size + 2 * count_anagrams(words) > best.size + 2 * count_anagrams(best) {
       best = words
     }
@@ -93,7 +80,8 @@ test "someone who never returns the ball loses both games" {
   var calls = List<Text>(), missed = List<Text>()
   for number in 0..8 {
     expect tab.name_of(css(".serving")) == if number < 4 { "You to serve" } else { "Lexi to serve" }
-    missed.push(play_point(tab, false).last() else panic("no word was listed"))
+    play_out_point(tab)
+    missed.push(rally_words(tab).last() else panic("no word was listed"))
     calls.push("{text_of(tab, "#headline")}, {text_of(tab, "#stakes")}")
     tab.press("enter")
   }

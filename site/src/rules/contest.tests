@@ -1,5 +1,6 @@
 import ./dictionary { all_words }
 import ./samples { ball_of, basket_of, rally_of }
+import ./working_out { count_changes }
 
 fn offered(contest: Contest) -> List<Word> {
   :choosing_serve(offers) = contest.phase else return []
@@ -19,8 +20,6 @@ fn play_out(edit contest: Contest, longest_rally: Int, kept: Basket = Basket()) 
     }
   }
 }
-
-fn count_changes(from: Word, to: Word) -> Int { [0, 1, 2, 3, 4].count(i => from[i] != to[i]) }
 
 test "only a word on offer can be served, and only once" {
   var contest = Contest(:rookie, :standard, 1)

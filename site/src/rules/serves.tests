@@ -1,8 +1,7 @@
 import ./dictionary { all_words }
 import ./highlight
 import ./samples { ball_of, basket_of, rally_of }
-
-fn count_changes(from: Word, to: Word) -> Int { [0, 1, 2, 3, 4].count(i => from[i] != to[i]) }
+import ./working_out { count_changes }
 
 // `draw` would panic if it ran out of words, and no claim rules that out.
 test "the word list has hundreds of serves to draw" {

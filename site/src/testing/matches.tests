@@ -49,10 +49,17 @@ pub fn play_shots(tab: BrowserTab, count: Int) -> List<Text> {
   played
 }
 
-// Serves if it's the person's turn to, and returns nothing.
-pub fn play_out_point(tab: BrowserTab) {
+// Serves if it's the person's turn to. Someone who is trying plays the rarest return of every ball,
+// and anyone else lets their time run out.
+pub fn play_out_point(tab: BrowserTab, is_trying: Bool = false) {
   if tab.count(css(".serve")) > 0 { serve(tab) }
-  while wait_for_turn(tab) { let_time_run_out(tab) }
+  while wait_for_turn(tab) {
+    if is_trying and ordinary_returns(rally_words(tab)).last() is some(reply) {
+      type_word(tab, reply)
+    } else {
+      let_time_run_out(tab)
+    }
+  }
 }
 
 // This stops before the computer's first service point begins.

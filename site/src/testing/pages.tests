@@ -21,17 +21,24 @@ pub fn open_on_phone(width: Int, height: Int) -> BrowserTab {
   tab
 }
 
-pub fn open_with_balls(balls: [Ball]) -> BrowserTab {
-  tab = open_page()
-  store_balls(tab, balls)
-  tab.reload()
+// Each save is the text that the browser has as the page loads.
+pub fn open_with_saves(profile: Str? = none, basket: Str? = none) -> BrowserTab {
+  tab = open_blank_tab()
+  tab.store(:local, "profile", profile)
+  tab.store(:local, "basket", basket)
+  tab.visit("/")
+  tab.set_frame_rate(5)
   tab
 }
 
+pub fn open_with_balls(balls: [Ball]) -> BrowserTab { open_with_saves(basket: basket_text(balls)) }
+
+// The page takes this for another tab's save.
 pub fn store_balls(tab: BrowserTab, balls: [Ball], is_heard: Bool = true) {
-  saved = saved_basket.write(basket_of(balls))
-  tab.store(:local, "basket", json.encode(saved), is_heard: is_heard)
+  tab.store(:local, "basket", basket_text(balls), is_heard: is_heard)
 }
+
+fn basket_text(balls: [Ball]) -> Text { json.encode(saved_basket.write(basket_of(balls))) }
 
 pub fn stored_balls(tab: BrowserTab) -> List<Ball> {
   text = tab.stored(:local, "basket") else return []
