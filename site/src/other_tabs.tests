@@ -1,9 +1,11 @@
-import test_tabs { css, wait }
+// What a round or a match does when another tab changes the basket or the settings.
+import test_tabs { wait }
 import ./rules/samples { ball_of }
-import ./testing/court { let_time_run_out, type_word, wait_for_turn }
-import ./testing/matches { draw_ball, start_match }
+import ./rules/working_out { first_return_run }
+import ./testing/court { let_time_run_out, rally_words, type_word, wait_for_turn }
+import ./testing/matches { draw_ball, serve_until_returned, start_match }
 import ./testing/pages {
-  open_page, open_with_balls, open_with_saves, store_balls, stored_balls, text_of,
+  choose_in_another_tab, open_page, open_with_balls, store_balls, stored_balls, text_of,
 }
 import ./testing/rounds { offers_practice, return_ball, stars_shown, start_round }
 
@@ -73,23 +75,31 @@ test "a round keeps the pace and hints that it began with" {
   expect stars_shown(tab) == Int(not wants_hints)
 }
 
-test "what was saved before there were baskets opens as it was, whatever is in the basket" {
-  profile = `{"level":"pro","pace":"quick","wants_hints":false,"is_muted":true,"beaten":["club"],`
-    + `"best_rally":"human-demon-lemon-melon"}`
-  balls = ["leaks-leaps", "mouth-month", "stare-tears"].map(
-    words => "\{\"rally\":\"human-{words}\",\"opponent\":\"rookie\",\"stars\":0}"
-  )
-  (saved, count) =
-    each((none, 0), (some(Text("[oops")), 0), (some("\{\"balls\":[{balls.join(",")}]}"), 1))
-  tab = open_with_saves(profile: profile, basket: saved)
-  expect text_of(tab, ".play, button:has(.trophy) strong") == "Dot | Play Serif"
-  expect tab.attribute("Quick", "aria-pressed") == "true" and not tab.is_checked(css("input"))
-  expect tab.is_visible("Your best rally: 3 shots") and offers_practice(tab) == (count > 0)
-  if count == 0 { return }
+test "a choice in another tab doesn't change the match that's being played" {
+  tab = start_match()
+  choose_in_another_tab("Serif", "Relaxed")
+  serve_until_returned(tab)
+  run = first_return_run(rally_words(tab))
+  expect text_of(tab, ".line small") == "Rookie · 1,216 words | Challenger · 4,930 words"
+  expect text_of(tab, "[role=timer]") == "{20 - 3 * run} s"
 
-  tab.click("Practice: 1 ball")
-  expect wait_for_turn(tab)
-  type_word(tab, "leads")
-  expect stored_balls(tab) == [ball_of("leaks leaps", stars: 1)]
-  expect tab.stored(:local, "profile") == profile
+  tab.click("Pause")
+  tab.click("Quit the match")
+  expect tab.is_visible("Play Serif")
+}
+
+test "a match's hint goes and comes back as another tab switches hints" {
+  set_time_limit(120s)
+  tab = start_match()
+  other = open_page()
+  serve_until_returned(tab)
+  wait(11s)
+  hint = text_of(tab, "#detail")
+  expect hint.starts_with("Coach: try")
+  other.click("A hint when half my time is gone")
+  wait(200ms)
+  expect not text_of(tab, "#detail").contains("Coach")
+  other.click("A hint when half my time is gone")
+  wait(200ms)
+  expect text_of(tab, "#detail") == hint
 }

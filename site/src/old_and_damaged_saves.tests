@@ -1,7 +1,8 @@
 import test_tabs { BrowserTab, css }
-import ./testing/court { let_time_run_out, quit }
+import ./rules/samples { ball_of }
+import ./testing/court { let_time_run_out, quit, type_word, wait_for_turn }
 import ./testing/matches { serve_until_returned }
-import ./testing/pages { open_with_saves, text_of }
+import ./testing/pages { open_with_saves, stored_balls, text_of }
 import ./testing/rounds { offers_practice }
 
 with test_tabs
@@ -110,4 +111,26 @@ test "damage is told of until a save has replaced it, but not on the court" {
   // This is another tab's save.
   tab.store(:local, "basket", basket)
   expect damage_told(tab) == (false, false)
+}
+
+test "what was saved before there were baskets opens as it was, whatever is in the basket" {
+  old_profile =
+    `{"level":"pro","pace":"quick","wants_hints":false,"is_muted":true,"beaten":["club"],`
+      + `"best_rally":"human-demon-lemon-melon"}`
+  balls = ["leaks-leaps", "mouth-month", "stare-tears"].map(
+    words => "\{\"rally\":\"human-{words}\",\"opponent\":\"rookie\",\"stars\":0}"
+  )
+  (saved, count) =
+    each((none, 0), (some(Text("[oops")), 0), (some("\{\"balls\":[{balls.join(",")}]}"), 1))
+  tab = open_with_saves(profile: old_profile, basket: saved)
+  expect text_of(tab, ".play, button:has(.trophy) strong") == "Dot | Play Serif"
+  expect tab.attribute("Quick", "aria-pressed") == "true" and not tab.is_checked(css("input"))
+  expect tab.is_visible("Your best rally: 3 shots") and offers_practice(tab) == (count > 0)
+  if count == 0 { return }
+
+  tab.click("Practice: 1 ball")
+  expect wait_for_turn(tab)
+  type_word(tab, "leads")
+  expect stored_balls(tab) == [ball_of("leaks leaps", stars: 1)]
+  expect tab.stored(:local, "profile") == old_profile
 }

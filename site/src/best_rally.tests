@@ -1,8 +1,8 @@
+// Which rally the browser keeps as the best, however it ended.
 import test_tabs { BrowserTab, css, wait }
-import ./rules/working_out { first_return_run }
 import ./testing/court { let_time_run_out, quit, rally_words }
 import ./testing/matches { play_shots, serve_until_returned, start_match }
-import ./testing/pages { choose_in_another_tab, open_page, open_with_saves, text_of }
+import ./testing/pages { open_page, open_with_saves }
 
 with test_tabs
 
@@ -107,33 +107,4 @@ test "a shorter rally doesn't replace a record that this tab hasn't heard of" {
   _ = play_shots(tab, 1)
   tab.reload()
   expect best_rally(tab) == "human-demon-lemon-melon"
-}
-
-test "a match's hint goes and comes back as another tab switches hints" {
-  set_time_limit(120s)
-  tab = start_match()
-  other = open_page()
-  serve_until_returned(tab)
-  wait(11s)
-  hint = text_of(tab, "#detail")
-  expect hint.starts_with("Coach: try")
-  other.click("A hint when half my time is gone")
-  wait(200ms)
-  expect not text_of(tab, "#detail").contains("Coach")
-  other.click("A hint when half my time is gone")
-  wait(200ms)
-  expect text_of(tab, "#detail") == hint
-}
-
-test "a choice in another tab doesn't change the match that's being played" {
-  tab = start_match()
-  choose_in_another_tab("Serif", "Relaxed")
-  serve_until_returned(tab)
-  run = first_return_run(rally_words(tab))
-  expect text_of(tab, ".line small") == "Rookie · 1,216 words | Challenger · 4,930 words"
-  expect text_of(tab, "[role=timer]") == "{20 - 3 * run} s"
-
-  tab.click("Pause")
-  tab.click("Quit the match")
-  expect tab.is_visible("Play Serif")
 }

@@ -1,3 +1,4 @@
+// When a match puts a ball in the basket.
 import test_tabs { role, wait }
 import ./rules/samples { ball_of }
 import ./testing/court { let_time_run_out, quit }
