@@ -4,7 +4,7 @@ import ./samples { rally_of }
 fn hint_after(words: Str, time: Int) -> Text? {
   var rng = random.new(1)
   var played = Point(rally_of(words), :rookie, :standard, edit rng)
-  played.advance(point.toss_time + time, edit rng)
+  played.advance(point.toss_time + time)
   hint(played)
 }
 

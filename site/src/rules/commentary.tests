@@ -5,7 +5,7 @@ import ./samples { ball_of, basket_of, rally_of }
 fn struck(words: Str) -> Point {
   var rng = random.new(1)
   var played = Point(rally_of(words), :rookie, :standard, edit rng)
-  played.advance(point.toss_time, edit rng)
+  played.advance(point.toss_time)
   played
 }
 

@@ -31,11 +31,12 @@ pub type Contest {
   claim if @phase is :playing(point) {
     point.level == @level
       and point.pace == @pace
-      and not point.is_practice
       and point.rally.server == @score.server()
       and keeps_to_level(point.rally, @level)
   }
   claim every rally in @finished_rallies { keeps_to_level(rally, @level) }
+  // The computer tries for every ball.
+  claim if @phase is :playing(point) | :point_over(point) { point.is_contested() }
   // The computer winds up only to serve.
   claim if @phase is :playing(point) and point.rally.last_hitter() == :computer {
     point.flight.is_struck() or point.rally.shots.size == 1
@@ -119,7 +120,7 @@ pub fn Contest.advance(edit self, time: Size) {
     identical(self, old self)
   }
 
-  if edit @phase is :playing(point) | :point_over(point) { point.advance(time, edit @rng) }
+  if edit @phase is :playing(point) | :point_over(point) { point.advance(time) }
   if @phase is :playing(point) and point.is_over() {
     @score.award_point(point.rally.last_hitter())
     @finished_rallies.push(point.rally)

@@ -1,4 +1,7 @@
 // One point as it's played: a rally, and the clock that runs on its latest shot.
+//
+// A match uses `new` and `answer`, which take the computer's luck and have it plan a reply.
+// Practice uses `feed` and `hit`, which don't.
 import random { Rng }
 import ./computer { Thought }
 import ./dictionary { Level }
@@ -11,14 +14,15 @@ import ./word { Word }
 pub const toss_time = 800
 pub const swing_time = 250
 
+// A ball that's fed waits this long, while the court shows what led up to it.
+pub const feed_time = 800
+
 // A ball that no word can return flies straight past, so that nobody searches in vain.
 const unplayable_time = 900
 
 pub type Point {
   pub readonly level: Level,
   pub readonly pace: Pace,
-  // In practice, the computer lets the person's return go by.
-  pub readonly is_practice: Bool,
   pub readonly rally: Rally,
   pub readonly flight: Flight,
   // The flight that the person last cut short by answering.
@@ -28,10 +32,6 @@ pub type Point {
     @rally.receiver() == :computer and @level.knows(reply) and @rally.is_legal(reply)
   }
   claim is_flight_of(@flight, @rally, @pace)
-  claim if @rally.receiver() == :computer and not @is_practice {
-    is_computers_answer(@flight, @rally, @level)
-  }
-  claim if @is_practice { @flight.computer_reply is none }
   claim @flight.age >= 0 and 0 <= @flight.windup <= 800
   // The computer never loses a point with a word in hand.
   claim if @flight.computer_reply is not none { not @flight.has_arrived() }
@@ -40,9 +40,9 @@ pub data Flight {
   returns: List<Word>,
   is_stranding: Bool,
   // These are kept so that a claim can say that the reply is the right one.
-  thoughts: List<Thought>,
+  thoughts: List<Thought> = [],
   // The computer decides as soon as the ball is hit, and plays this word when the ball arrives.
-  computer_reply: Word?,
+  computer_reply: Word? = none,
   windup: Int,
   time_limit: Int,
   age: Int = 0,
@@ -65,61 +65,45 @@ pub fn Flight.overtime(self) -> Int { max(@elapsed() - @time_limit, 0) }
 
 pub fn Flight.share_used(self) -> F64 { 1.0 - F64(@time_left()) / F64(@time_limit) }
 
-fn launch(
-  rally: Rally,
-  level: Level,
-  pace: Pace,
-  is_practice: Bool,
-  windup: Int,
-  edit rng: Rng,
-) -> Flight {
-  claim if result.computer_reply is some(reply) {
-    rally.receiver() == :computer and level.knows(reply) and rally.is_legal(reply)
-  }
-
+fn launch(rally: Rally, pace: Pace, windup: Int) -> Flight {
   claim is_flight_of(result, rally, pace) and result.windup == windup and result.age == 0
-  claim if rally.receiver() == :computer and not is_practice {
-    is_computers_answer(result, rally, level)
-  }
-
-  claim if is_practice { result.computer_reply is none }
+  claim result.computer_reply is none
 
   returns = rally.legal_returns()
   is_to_human = rally.receiver() == :human
   time = if is_to_human { human_time(rally.run(), pace) } else { computer_time(rally.run()) }
   time_limit = if returns.is_empty() { unplayable_time } else { time }
-  thoughts: List<Thought> = if is_to_human or is_practice {
-    []
-  } else {
-    computer.think(rally, level, edit rng)
-  }
-
-  computer_reply = computer.choose_return(rally, thoughts, time_limit)
-  Flight {
-    returns,
-    is_stranding: rally.is_stranded(),
-    thoughts,
-    computer_reply,
-    windup,
-    time_limit,
-  }
+  Flight { returns, is_stranding: rally.is_stranded(), windup, time_limit }
 }
 
 pub fn Point.new(take serve: Rally, level: Level, pace: Pace, edit rng: Rng) -> Point {
   claim identical(result.rally, old serve) and result.level == level and result.pace == pace
-  claim result.flight.age == 0 and not result.is_practice
+  claim result.flight.age == 0 and result.is_contested()
 
-  flight = launch(serve, level, pace, false, toss_time, edit rng)
-  Point { level, pace, is_practice: false, rally: serve, flight }
+  flight = launch(serve, pace, toss_time)
+  var point = Point { level, pace, rally: serve, flight }
+  point.plan_reply(edit rng)
+  point
 }
 
-// A point for practice, which takes up a rally just before its last shot is hit.
-pub fn Point.feed(take rally: Rally, level: Level, pace: Pace, edit rng: Rng) -> Point {
+// Takes up a rally just before its last shot is hit.
+pub fn Point.feed(take rally: Rally, level: Level, pace: Pace) -> Point {
   claim identical(result.rally, old rally) and result.level == level and result.pace == pace
-  claim result.flight.age == 0 and result.is_practice
+  claim result.flight.age == 0 and result.flight.computer_reply is none
 
-  flight = launch(rally, level, pace, true, toss_time, edit rng)
-  Point { level, pace, is_practice: true, rally, flight }
+  flight = launch(rally, pace, feed_time)
+  Point { level, pace, rally, flight }
+}
+
+// This is where the computer thinks. Without it, a ball to the computer goes by.
+fn Point.plan_reply(edit self, edit rng: Rng) {
+  proved require @flight.age == 0
+  claim @is_contested() and @flight.age == 0
+  claim identical(@rally, old @rally) and @has_settings_of(old self)
+
+  if @rally.receiver() == :human { return }
+  @flight.thoughts = computer.think(@rally, @level, edit rng)
+  @flight.computer_reply = computer.choose_return(@rally, @flight.thoughts, @flight.time_limit)
 }
 
 // When a point is over, whoever hit the last shot has won it.
@@ -143,7 +127,7 @@ pub fn Point.awaits_human(self) -> Bool {
 
 // Plays the person's word, or fails with the reason that it's refused. Out of turn, it does
 // nothing.
-pub fn Point.answer(edit self, reply: Word, edit rng: Rng) {
+pub fn Point.hit(edit self, reply: Word) {
   claim if fails or not (old self).awaits_human() { identical(self, old self) }
   claim fails == ((old self).awaits_human() and not (old @rally).is_legal(reply))
   claim @follows_answer(old self, reply)
@@ -151,11 +135,24 @@ pub fn Point.answer(edit self, reply: Word, edit rng: Rng) {
 
   if not @awaits_human() { return }
   @rally.play(reply)
-  next = launch(@rally, @level, @pace, @is_practice, swing_time, edit rng)
+  next = launch(@rally, @pace, swing_time)
   @answered_flight = replace(edit @flight, next)
 }
 
-pub fn Point.advance(edit self, time: Size, edit rng: Rng) {
+// Hits the person's word, and then has the computer plan its reply.
+pub fn Point.answer(edit self, reply: Word, edit rng: Rng) {
+  claim if fails or not (old self).awaits_human() { identical(self, old self) }
+  claim fails == ((old self).awaits_human() and not (old @rally).is_legal(reply))
+  claim @follows_answer(old self, reply)
+  claim if (old self).is_contested() { @is_contested() }
+  claim never panics
+
+  if not @awaits_human() { return }
+  @hit(reply)
+  @plan_reply(edit rng)
+}
+
+pub fn Point.advance(edit self, time: Size) {
   claim @follows_wait(old self, time)
   claim never panics except [clock_is_full]
 
@@ -170,7 +167,7 @@ pub fn Point.advance(edit self, time: Size, edit rng: Rng) {
   if @flight.time_left() > 0 { return }
   reply = @flight.computer_reply.take() else return
   @rally.play(reply) catch _ { panic("the computer only chooses legal returns") }
-  @flight = launch(@rally, @level, @pace, @is_practice, 0, edit rng)
+  @flight = launch(@rally, @pace, 0)
 }
 
 fn clock_is_full() -> never { panic("a ball has been in flight for millions of years") }
@@ -183,9 +180,13 @@ spec fn is_flight_of(flight: Flight, rally: Rally, pace: Pace) -> Bool {
     and flight.time_limit == time_allowed(rally, pace)
 }
 
-spec fn is_computers_answer(flight: Flight, rally: Rally, level: Level) -> Bool {
-  computer.are_thoughts_of(flight.thoughts, rally, level)
-    and computer.is_best_choice(flight.computer_reply, rally, flight.thoughts, flight.time_limit)
+// If the ball is the computer's to return, it has thought of its words and chosen the best.
+pub spec fn Point.is_contested(self) -> Bool {
+  if @rally.receiver() == :human { return true }
+  computer.are_thoughts_of(@flight.thoughts, @rally, @level)
+    and computer.is_best_choice(
+      @flight.computer_reply, @rally, @flight.thoughts, @flight.time_limit,
+    )
 }
 
 // These are the README's times, written out apart from the table that the code reads.
@@ -239,7 +240,7 @@ spec fn Point.follows_shot(self, earlier: Point, reply: Word) -> Bool {
 }
 
 spec fn Point.has_settings_of(self, other: Point) -> Bool {
-  @level == other.level and @pace == other.pace and @is_practice == other.is_practice
+  @level == other.level and @pace == other.pace
 }
 
 // This compares the clocks of any two points, and not just the table of times.
@@ -257,7 +258,7 @@ pub proof fn person_has_time_to_type(point: Point, reply: Word) {
 // With time for its slowest word, the computer needs no luck. It can't miss a ball that it knows a
 // return of, or pass over a tougher one.
 pub proof fn unhurried_computer_plays_its_best(point: Point, known: Word) {
-  require point.rally.receiver() == :computer and not point.is_practice
+  require point.rally.receiver() == :computer and point.is_contested()
   require point.flight.time_limit >= computer.slowest_recall(point.level)
   require point.rally.is_legal(known) and point.level.knows(known)
   claim point.flight.computer_reply is some(reply)

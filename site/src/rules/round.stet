@@ -1,5 +1,4 @@
 // A round of practice, in which balls from the basket are fed one after another.
-import random { Rng }
 import ./basket { Ball, Basket, Outcome }
 import ./coach
 import ./point { Point }
@@ -10,8 +9,6 @@ import ./word { Word }
 pub const most_balls = 10
 
 pub type Round {
-  // A point asks for this, though the computer has nothing to think about.
-  rng: Rng,
   pub readonly balls: List<Ball>,
   pub readonly wants_hints: Bool,
   // The ball that's being fed, or that has just had its outcome.
@@ -20,7 +17,9 @@ pub type Round {
   pub readonly outcomes: List<Outcome> = [],
 }
   claim 0 <= @index < @balls.size <= 10
-  claim @point.is_practice and @point.level == @balls[@index].opponent
+  claim @point.level == @balls[@index].opponent
+  // The computer lets the person's return go by.
+  claim @point.flight.computer_reply is none
   // Each ball gets one outcome. Until then it's its match's rally, with time left to return it.
   claim if @outcomes.size == @index {
     @point.rally == @balls[@index].rally and not @point.flight.has_arrived()
@@ -39,9 +38,8 @@ pub fn Round.of(source: Basket, pace: Pace, wants_hints: Bool) -> Round? {
 
   first = try source.balls.first()
   balls = source.balls[..min(source.balls.size, most_balls)]
-  var rng = random.new(0)
-  point = Point.feed(first.rally, first.opponent, pace, edit rng)
-  Round { rng, balls, wants_hints, point }
+  point = Point.feed(first.rally, first.opponent, pace)
+  Round { balls, wants_hints, point }
 }
 
 pub fn Round.ball(self) -> read Ball { @balls[@index] }
@@ -74,7 +72,7 @@ pub fn Round.answer(edit self, reply: Word) {
 
   if not @point.awaits_human() { return }
   shows_hint = @wants_hints and coach.hint(@point) is not none
-  @point.answer(reply, edit @rng)
+  @point.hit(reply)
   @outcomes.push(if shows_hint { :hinted } else { :unaided })
 }
 
@@ -91,7 +89,7 @@ pub fn Round.advance(edit self, time: Size) {
   claim @point.rally == (old @point).rally
 
   is_undecided = @outcome() is none
-  @point.advance(time, edit @rng)
+  @point.advance(time)
   if is_undecided and @point.is_over() { @outcomes.push(:missed) }
 }
 
@@ -106,7 +104,7 @@ pub fn Round.feed_next(edit self) {
 
   if not @point.is_over() or @is_on_last_ball() { return }
   @index += 1
-  @point = Point.feed(@balls[@index].rally, @balls[@index].opponent, @point.pace, edit @rng)
+  @point = Point.feed(@balls[@index].rally, @balls[@index].opponent, @point.pace)
 }
 
 // The rest of this file is only for the claims.

@@ -1,11 +1,11 @@
-import ./point { toss_time }
+import ./point { feed_time }
 import ./rally { Refusal }
 import ./samples { ball_of, basket_of, served_balls }
 
 // A round of one ball, which has just been hit.
 fn feed(words: Str, pace: Pace = :standard, wants_hints: Bool = true) -> Round {
   var round = Round.of(basket_of([ball_of(words)]), pace, wants_hints) else panic("no round")
-  round.advance(toss_time)
+  round.advance(feed_time)
   round
 }
 
@@ -66,7 +66,7 @@ test "a round feeds the front ten balls once each, in order" {
     round.feed_next()
     round.feed_next()
     expect round.point.rally == ball.rally and round.point.flight.time_limit == 12_000
-    round.advance(toss_time + 12_000)
+    round.advance(feed_time + 12_000)
   }
 
   round.feed_next()

@@ -1,5 +1,5 @@
 import random
-import ../rules/point { swing_time, toss_time }
+import ../rules/point { feed_time, swing_time, toss_time }
 import ../rules/rally { Rally, Side }
 import ../rules/samples { rally_of }
 import ../rules/word { is_anagram }
@@ -8,13 +8,13 @@ import ./scene { Figure }
 test "the ball waits on the person's side, and goes to their racket when they answer" {
   var rng = random.new(1)
   var played = Point(rally_of("stare start"), :rookie, :standard, edit rng)
-  played.advance(toss_time + 3_000, edit rng)
+  played.advance(toss_time + 3_000)
   waiting = scene_of(:playing(played))
   expect 0.05 < waiting.trail[0].depth < 0.2
 
   played.answer("smart", edit rng)
   expect scene_of(:playing(played)).trail[0] == waiting.trail[0]
-  played.advance(swing_time, edit rng)
+  played.advance(swing_time)
   hit = scene_of(:playing(played))
   expect hit.trail[0].depth == 0.0 and hit.shot?.word == "smart" and 1.5 < hit.human.x < 2.5
 }
@@ -23,15 +23,15 @@ test "a tweener starts from where the ball and the player are, and is struck 250
   var rng = random.new(1)
   var played = Point(rally_of("demon lemon"), :rookie, :standard, edit rng)
   expect played.flight.time_limit == 14_000
-  played.advance(toss_time + each(200, 6_000, 13_900), edit rng)
+  played.advance(toss_time + each(200, 6_000, 13_900))
   waiting = scene_of(:playing(played))
   played.answer("melon", edit rng)
   expect scene_of(:playing(played)).trail[0] == waiting.trail[0]
   expect scene_of(:playing(played)).human == waiting.human
 
-  played.advance(249, edit rng)
+  played.advance(249)
   expect scene_of(:playing(played)).shot?.word == "lemon"
-  played.advance(1, edit rng)
+  played.advance(1)
   hit = scene_of(:playing(played))
   expect hit.shot?.word == "melon" and hit.human.tweener == 1.0 and hit.trail[0].height < 0.2
 }
@@ -59,7 +59,7 @@ fn expect_figure_glides(before: Figure, after: Figure) {
 fn watch_point(opening: Str, server: Side, wait: Int, seed: Int) -> Rally {
   var rng = random.new(seed)
   var played = Point(rally_of(opening, server: server), :legend, :quick, edit rng)
-  played.advance(toss_time, edit rng)
+  played.advance(toss_time)
   most_shots = played.rally.shots.size + 3
   var shown = scene_of(:playing(played))
   while played.flight.overtime() < 1_000 and played.shots_struck() <= most_shots {
@@ -71,7 +71,7 @@ fn watch_point(opening: Str, server: Side, wait: Int, seed: Int) -> Rally {
       expect scene_of(:playing(played)) == shown
     }
 
-    played.advance(1, edit rng)
+    played.advance(1)
     next = scene_of(:playing(played))
     expect_glide(shown, next)
     shown = next
@@ -108,28 +108,28 @@ test "a practice ball glides to where it was hit from, and then comes just as it
     rally_of("shark share stare spare pears bears"),
   )
 
-  var rng = random.new(1)
-  var fed = Point.feed(rally, :rookie, :standard, edit rng)
-  for _ in 0..toss_time {
+  var fed = Point.feed(rally, :rookie, :standard)
+  for _ in 0..feed_time {
     before = scene_of_point(fed)
     expect before.shots_struck == rally.shots.size - 1
-    fed.advance(1, edit rng)
+    fed.advance(1)
     expect_glide(before, scene_of_point(fed))
   }
 
+  var rng = random.new(1)
   var played = Point(rally, :rookie, :standard, edit rng)
-  played.advance(toss_time, edit rng)
+  played.advance(toss_time)
   expect scene_of_point(fed) == scene_of(:playing(played))
 }
 
 test "a serve is tossed and hit in practice just as in a match" {
   var rng = random.new(1)
   serve = rally_of("mouth", server: :computer)
-  var fed = Point.feed(serve, :rookie, :standard, edit rng)
+  var fed = Point.feed(serve, :rookie, :standard)
   var played = Point(serve, :rookie, :standard, edit rng)
   for _ in 0..20 {
     expect scene_of_point(fed) == scene_of(:playing(played))
-    fed.advance(50, edit rng)
-    played.advance(50, edit rng)
+    fed.advance(50)
+    played.advance(50)
   }
 }
