@@ -2,13 +2,13 @@
 import json { Json, RawJson }
 import ./basket { Ball, Basket, Stars }
 import ./dictionary { Level }
-import ./highlight
+import ./rally_text
 
 // Each ball is decoded by itself, so that a damaged one doesn't take the others with it.
 pub data SavedBasket { balls: List<RawJson> = [] }
 pub SavedBasket is Json
 
-// The rally is as `highlight.write` gives it.
+// The rally is as `rally_text.write` gives it.
 data SavedBall { rally: Text, opponent: Level, stars: Stars }
 SavedBall is Json { is_saved = true }
 
@@ -28,11 +28,11 @@ pub fn parse(saved: SavedBasket) -> Basket {
 }
 
 fn write_ball(ball: Ball) -> SavedBall {
-  SavedBall { rally: highlight.write(ball.rally), opponent: ball.opponent, stars: ball.stars }
+  SavedBall { rally: rally_text.write(ball.rally), opponent: ball.opponent, stars: ball.stars }
 }
 
 fn parse_ball(saved: SavedBall) -> Ball? {
-  Ball.of(try highlight.parse(saved.rally), saved.opponent, stars: saved.stars)
+  Ball.of(try rally_text.parse(saved.rally), saved.opponent, stars: saved.stars)
 }
 
 pub proof fn ball_reads_back_as_written(ball: Ball) { claim parse_ball(write_ball(ball)) == ball }

@@ -1,5 +1,5 @@
 import ./dictionary { all_words }
-import ./highlight
+import ./rally_text
 import ./samples { ball_of, basket_of, rally_of }
 import ./working_out { count_changes }
 
@@ -40,11 +40,11 @@ test "the computer has 492 serves, and the person is offered all but the 20 that
 }
 
 test "a rally that begins with a serve that can lose at once still opens" {
-  for word in losing_serves.words() { expect highlight.parse("human-{word}")?.shots.size == 1 }
+  for word in losing_serves.words() { expect rally_text.parse("human-{word}")?.shots.size == 1 }
 }
 
 fn picked(balls: [Ball], level: Level = :rookie, played: [Rally] = []) -> Text? {
-  pick_from_basket(basket_of(balls), level, played).map(highlight.write)
+  pick_from_basket(basket_of(balls), level, played).map(rally_text.write)
 }
 
 test "the first starred word is served afresh, and a ball with no star is left for practice" {

@@ -1,7 +1,7 @@
 // Which screen is showing, and the moves from one to another.
 import router
 import widgets/toasts
-import ../rules/highlight
+import ../rules/rally_text
 import ./practice
 import ./profile
 import ./projector
@@ -60,7 +60,7 @@ pub fn show_personal_best() {
 
 task open_shared_rally {
   text = router.query("rally") else return
-  if highlight.parse(text) is some(shared) {
+  if rally_text.parse(text) is some(shared) {
     projector.show(shared)
     @screen = :shared_rally
   } else {

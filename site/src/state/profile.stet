@@ -4,6 +4,7 @@ import storage
 import ../rules/dictionary { Level }
 import ../rules/highlight
 import ../rules/rally { Rally }
+import ../rules/rally_text
 import ../rules/timing { Pace }
 
 data Profile {
@@ -12,7 +13,7 @@ data Profile {
   wants_hints: Bool = true,
   is_muted: Bool = false,
   beaten: List<Level> = [],
-  // This is as `highlight.write` gives it.
+  // This is as `rally_text.write` gives it.
   best_rally: Text = "",
 }
 
@@ -25,7 +26,7 @@ pub live pace = @saved.value.pace
 pub live wants_hints = @saved.value.wants_hints
 pub live is_muted = @saved.value.is_muted
 pub live beaten = @saved.value.beaten
-pub live best_rally = highlight.parse(@saved.value.best_rally)
+pub live best_rally = rally_text.parse(@saved.value.best_rally)
 pub live is_unreadable = @saved.is_unreadable
 
 pub fn choose_level(chosen: Level) { @saved.change(it => it.level = chosen) }
@@ -42,8 +43,8 @@ pub fn record_rally(played: Rally) {
 
   // Another tab may have just saved a better one.
   @saved.change(it => {
-    if highlight.beats(played, highlight.parse(it.best_rally)) {
-      it.best_rally = highlight.write(played)
+    if highlight.beats(played, rally_text.parse(it.best_rally)) {
+      it.best_rally = rally_text.write(played)
     }
   })
 }

@@ -1,6 +1,6 @@
 // The rally that's being replayed, which goes round and round until something else is shown.
-import ../rules/highlight
 import ../rules/rally { Rally }
+import ../rules/rally_text
 import ../scene/replay
 
 const exhibition_text = "human-score-store-stare-start-tarts-carts-cards-wards-words"
@@ -11,7 +11,7 @@ var time = 0
 pub live scene = replay.scene_at(@rally, @time)
 
 pub fn exhibition() -> Rally {
-  highlight.parse(exhibition_text) else panic("the exhibition breaks a rule")
+  rally_text.parse(exhibition_text) else panic("the exhibition breaks a rule")
 }
 
 pub fn show(take shown: Rally) {

@@ -2,7 +2,7 @@
 import browser
 import icons { Icon }
 import widgets/toasts
-import ../rules/highlight
+import ../rules/rally_text
 import ../state/navigation
 import ../state/projector
 import ./rally_list { RallyList }
@@ -34,7 +34,7 @@ pub view ReplayScreen(title: Str, person: Str) {
 
 fn copy_link() {
   page_address = "{window.location.origin}{window.location.pathname}"
-  link = "{page_address}?rally={highlight.write(projector.rally)}"
+  link = "{page_address}?rally={rally_text.write(projector.rally)}"
   if await Clipboard.write(link) {
     toasts.show("Link copied", kind: :success)
   } else {
