@@ -26,19 +26,19 @@ pub fn describe(contest: Contest) -> Call {
   match contest.phase {
     :choosing_serve(_) => Call("Your serve", "Type one of these words, or pick it.")
     :playing(point) => Call {
-      ..describe_play(point, opponent_name(contest.level)),
+      ..describe_play(point),
       preface: if contest.awaits_basket_return() { "From your basket." } else { none },
     }
     :point_over(point) => Call {
       headline: announce(point.rally.last_hitter(), contest.score, contest.level),
-      detail: explain_miss(point, contest.level),
+      detail: explain_miss(point),
     }
   }
 }
 
 // `stars` are those that the ball's outcome left it with, or none if it had left the basket.
 pub fn describe_practice(round: Round, stars: Int?) -> Call {
-  outcome = round.outcome() else return describe_play(round.point, opponent_name(round.point.level))
+  outcome = round.outcome() else return describe_play(round.point)
   ball = round.ball().word().upper_ascii()
   headline = round.reply().map(reply => "You hit {reply.upper_ascii()}") else "Out of time"
   detail = match outcome {
@@ -52,7 +52,8 @@ pub fn describe_practice(round: Round, stars: Int?) -> Call {
   Call(headline, detail)
 }
 
-fn describe_play(point: Point, opponent: Str) -> Call {
+fn describe_play(point: Point) -> Call {
+  opponent = opponent_name(point.level)
   ball = point.rally.ball().word.upper_ascii()
   run = point.rally.run()
   lanes = run.with_noun("lane", "lanes")
@@ -97,7 +98,7 @@ fn announce(winner: Side, score: Score, level: Level) -> Text {
   if score.is_between_games() { "Game to {name}" } else { "Point to {name}" }
 }
 
-fn explain_miss(point: Point, level: Level) -> Text {
+fn explain_miss(point: Point) -> Text {
   ball = point.rally.ball().word.upper_ascii()
   returns = point.flight.returns
   if returns.is_empty() { return "A clean winner: {ball} had no return left." }
@@ -105,12 +106,10 @@ fn explain_miss(point: Point, level: Level) -> Text {
     return "Out of time. You could have played {list(returns)}."
   }
 
-  known = returns.filter(reply => level.knows(reply))
-  if known.is_empty() {
-    return "{opponent_name(level)} doesn't know {list(returns)}."
-  }
-
-  "{opponent_name(level)} didn't think of {list(known)} in time."
+  opponent = opponent_name(point.level)
+  known = returns.filter(reply => point.level.knows(reply))
+  if known.is_empty() { return "{opponent} doesn't know {list(returns)}." }
+  "{opponent} didn't think of {list(known)} in time."
 }
 
 fn list(words: [Word]) -> Text {

@@ -10,26 +10,26 @@ fn struck(words: Str) -> Point {
 }
 
 test "the call gives the word and the run" {
-  expect describe_play(struck("stare share"), "Pip")
+  expect describe_play(struck("stare share"))
     == Call("Change one letter of SHARE", "You have 1 lane to run.")
-  expect describe_play(struck("stare share shark"), "Pip")
+  expect describe_play(struck("stare share shark"))
     == Call("You hit SHARK", "Pip has 2 lanes to run.")
 }
 
 test "a stranded person is told which kinds of return there are" {
-  expect describe_play(struck("shark share stare spare"), "Pip").detail
+  expect describe_play(struck("shark share stare spare")).detail
     == "You have 3 lanes to run. Change one letter, or find an anagram."
-  expect describe_play(struck("twins twine twice trice"), "Pip").detail
+  expect describe_play(struck("twins twine twice trice")).detail
     == "You have 3 lanes to run. There's no anagram, so change one letter."
-  expect describe_play(struck("demon lemon"), "Pip")
+  expect describe_play(struck("demon lemon"))
     == Call("Stranded by LEMON!", "No single letter will do. Find an anagram.")
 }
 
 test "a miss is explained by the words that would have saved it" {
-  expect explain_miss(struck("would world"), :rookie) == "A clean winner: WORLD had no return left."
-  expect explain_miss(struck("demon lemon"), :rookie) == "Out of time. You could have played MELON."
-  expect explain_miss(struck("basic"), :rookie) == "Pip doesn't know BASIL, BASIN or BASIS."
-  expect explain_miss(struck("built"), :rookie) == "Pip didn't think of BUILD or QUILT in time."
+  expect explain_miss(struck("would world")) == "A clean winner: WORLD had no return left."
+  expect explain_miss(struck("demon lemon")) == "Out of time. You could have played MELON."
+  expect explain_miss(struck("basic")) == "Pip doesn't know BASIL, BASIN or BASIS."
+  expect explain_miss(struck("built")) == "Pip didn't think of BUILD or QUILT in time."
 }
 
 // A match in which the computer has just hit its first serve.
