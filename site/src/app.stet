@@ -6,9 +6,9 @@ import ./state/session
 import ./views/damage_report { DamageReport }
 import ./views/lobby { Lobby }
 import ./views/match_screen { MatchScreen }
-import ./views/practice_screen { PracticeScreen, RoundResults }
+import ./views/practice_screen { PracticeScreen }
 import ./views/replay { ReplayScreen }
-import ./views/results { Results }
+import ./views/results { MatchResults, RoundResults }
 import ./views/speakers { BrowserSpeakers, Speakers }
 import ./views/stage { Stage }
 
@@ -62,7 +62,7 @@ view Page() {
         if session.current is some(current) { <MatchScreen current={current}/> }
         if practice.current is some(current) { <PracticeScreen current={current}/> }
       }
-      :results => if session.current is some(finished) { <Results finished={finished}/> }
+      :results => if session.current is some(finished) { <MatchResults finished={finished}/> }
       :round_results => if practice.current is some(finished) {
         <RoundResults finished={finished}/>
       }

@@ -8,7 +8,7 @@ import ../state/double_click
 import ../state/navigation
 import ../state/profile
 import ./help { HowToPlay, WordBook }
-import ./practice_screen { PracticeButton }
+import ./practice_button { PracticeButton }
 import ./rally_list { Example }
 
 pub view Lobby() {

@@ -1,10 +1,8 @@
-// A round of practice: the way into it, its screen and its end.
+// What goes around the court during a round of practice.
 import icons { Icon }
 import ../rules/basket { stars_to_learn }
 import ../rules/commentary { opponent_name }
 import ../rules/round { Round }
-import ../state/missed_balls
-import ../state/navigation
 import ../state/practice
 import ../state/session
 import ./call_bar { CallBar }
@@ -12,18 +10,6 @@ import ./courtside { CourtPanel, PauseDialog }
 import ./keyboard { Keyboard }
 import ./return_list { ReturnList }
 import ./sounds { Sounds }
-
-// This draws nothing while the basket is empty.
-pub view PracticeButton() {
-  live count = missed_balls.kept.balls.size
-
-  if @count > 0 {
-    <button on.click={navigation.start_practice()}>
-      <Icon name={icons.shopping_basket}/>
-      "Practice: {@count.with_noun("ball", "balls")}"
-    </button>
-  }
-}
 
 pub view PracticeScreen(current: Round) {
   <CourtPanel><Progress current={current}/></CourtPanel>
@@ -56,24 +42,4 @@ view Progress(current: Round) {
       </span>
     </div>
   </section>
-}
-
-pub view RoundResults(finished: Round) {
-  live missed = finished.outcomes.count(outcome => outcome == :missed)
-
-  <aside class="panel">
-    <h1 class="banner">"Round over"</h1>
-    <dl class="figures">
-      <div><dt>"Returned"</dt><dd><strong>"{finished.outcomes.size - @missed}"</strong></dd></div>
-      <div><dt>"Missed"</dt><dd><strong>"{@missed}"</strong></dd></div>
-      <div><dt>"Learned"</dt><dd><strong>"{practice.learned}"</strong></dd></div>
-    </dl>
-    // Neither takes the focus, or a second press of Enter would skip the figures.
-    <div class="buttons">
-      if not missed_balls.kept.balls.is_empty() {
-        <button class="primary" on.click={navigation.start_practice()}>"Another round"</button>
-      }
-      <button on.click={navigation.show_lobby()}>"Back to the lobby"</button>
-    </div>
-  </aside>
 }

@@ -1,23 +1,26 @@
-// The end of a match, while its best rally is replayed on the court.
+// The end of a match or a round.
 import ../rules/commentary { opponent_name }
 import ../rules/contest { Contest }
-import ../rules/score { Tally }
+import ../rules/round { Round }
 import ../rules/statistics { Statistics }
 import ../state/double_click
+import ../state/missed_balls
 import ../state/navigation
-import ./practice_screen { PracticeButton }
+import ../state/practice
+import ./practice_button { PracticeButton }
 import ./replay { ReplayBadge, ReplayedWords }
 
-pub view Results(finished: Contest) {
+// The court replays the match's best rally meanwhile.
+pub view MatchResults(finished: Contest) {
   live totals = Statistics(finished.finished_rallies)
 
   <ReplayBadge/>
   <aside class="panel">
     <h1 class="banner">{verdict(finished)}</h1>
     <dl class="figures">
-      <Figure label="Points won" tally={@totals.points}/>
-      <Figure label="Lanes run" tally={@totals.lanes_run}/>
-      <Figure label="Tweeners" tally={@totals.tweeners}/>
+      <Figure label="Points won" count={@totals.points.human} against={@totals.points.computer}/>
+      <Figure label="Lanes run" count={@totals.lanes_run.human} against={@totals.lanes_run.computer}/>
+      <Figure label="Tweeners" count={@totals.tweeners.human} against={@totals.tweeners.computer}/>
     </dl>
     // Neither takes the focus, or a second press of Enter would skip the replay.
     <div class="buttons">
@@ -47,9 +50,32 @@ fn verdict(finished: Contest) -> Text {
   }
 }
 
-view Figure(label: Str, tally: Tally) {
+pub view RoundResults(finished: Round) {
+  live missed = finished.outcomes.count(outcome => outcome == :missed)
+
+  <aside class="panel">
+    <h1 class="banner">"Round over"</h1>
+    <dl class="figures">
+      <Figure label="Returned" count={finished.outcomes.size - @missed}/>
+      <Figure label="Missed" count={@missed}/>
+      <Figure label="Learned" count={practice.learned}/>
+    </dl>
+    // Neither takes the focus, or a second press of Enter would skip the figures.
+    <div class="buttons">
+      if not missed_balls.kept.balls.is_empty() {
+        <button class="primary" on.click={navigation.start_practice()}>"Another round"</button>
+      }
+      <button on.click={navigation.show_lobby()}>"Back to the lobby"</button>
+    </div>
+  </aside>
+}
+
+view Figure(label: Str, count: Int, against: Int? = none) {
   <div>
     <dt>{label}</dt>
-    <dd><strong>"{tally.human}"</strong> " to {tally.computer}"</dd>
+    <dd>
+      <strong>"{count}"</strong>
+      if against is some(other) { " to {other}" }
+    </dd>
   </div>
 }
