@@ -30,6 +30,10 @@ pub fn Ball.word(self) -> read Word { @rally.ball().word }
 // How a ball went in practice. A return is `hinted` if the hint was showing.
 pub type Outcome = unaided | hinted | missed
 
+// What an outcome did to the basket: the stars that it left its ball with, or nothing, since
+// another tab had removed or replaced the ball while it was being fed.
+pub type Award = stars(Int) | ball_gone
+
 // The front of the basket is the start of the list.
 pub type Basket { pub readonly balls: List<Ball> }
   claim @balls.size <= 50
@@ -65,23 +69,23 @@ pub fn Basket.add(edit self, ball: Ball) {
   @balls.push(ball)
 }
 
-// Records how the ball with this rally went, and gives the stars that it has now. That's none if
-// it's no longer here, since another tab may have removed or replaced it while it was being fed.
-pub fn Basket.record(edit self, rally: Rally, outcome: Outcome) -> Int? {
+// Records how the ball with this rally went.
+pub fn Basket.record(edit self, rally: Rally, outcome: Outcome) -> Award {
   spec before = old @balls
-  claim (result is none) == every ball in before { ball.rally != rally }
-  claim if result is none { identical(self, old self) }
+  claim (result is :ball_gone) == every ball in before { ball.rally != rally }
+  claim if result is :ball_gone { identical(self, old self) }
   claim every at in 0..before.size {
     if before[at].rally == rally {
-      result == stars_after(before[at].stars, outcome)
-        and if result == 2 {
+      result is :stars(given)
+        and given == stars_after(before[at].stars, outcome)
+        and if given == 2 {
           @balls == before[..at] + before[at + 1..]
         } else {
           @balls.size == before.size
             and @balls[..before.size - 1] == before[..at] + before[at + 1..]
             and @balls[before.size - 1].rally == rally
             and @balls[before.size - 1].opponent == before[at].opponent
-            and result == @balls[before.size - 1].stars
+            and given == @balls[before.size - 1].stars
         }
     }
   }
@@ -92,7 +96,8 @@ pub fn Basket.record(edit self, rally: Rally, outcome: Outcome) -> Int? {
     is_learned or any kept in @balls { kept.rally == ball.rally }
   }
 
-  practiced = @balls.remove(try @balls.find_where(ball => ball.rally == rally))
+  index = @balls.find_where(ball => ball.rally == rally) else return :ball_gone
+  practiced = @balls.remove(index)
   stars = match outcome {
     :unaided => practiced.stars + 1
     :hinted => practiced.stars
@@ -100,7 +105,7 @@ pub fn Basket.record(edit self, rally: Rally, outcome: Outcome) -> Int? {
   }
 
   if stars < stars_to_learn { @balls.push(Ball { ..practiced, stars }) }
-  stars
+  :stars(stars)
 }
 
 // The rest of this file is only for the claims.

@@ -34,19 +34,19 @@ test "a ball that isn't learned goes to the back, with the stars that its result
   )
 
   var basket = basket_of([ball_of("leaks leaps", stars: before), ball_of(bride)])
-  expect basket.record(rally_of("leaks leaps"), outcome) == after
+  expect basket.record(rally_of("leaks leaps"), outcome) == :stars(after)
   expect basket.balls == [ball_of(bride), ball_of("leaks leaps", stars: after)]
 }
 
 test "a second star learns a ball" {
   var basket = basket_of([ball_of("leaks leaps", stars: 1), ball_of(bride)])
-  expect basket.record(rally_of("leaks leaps"), :unaided) == 2
+  expect basket.record(rally_of("leaks leaps"), :unaided) == :stars(2)
   expect basket.balls == [ball_of(bride)]
 }
 
 test "the result of a ball that has been removed or replaced changes nothing" {
   balls = [ball_of("leads leaps", stars: 1), ball_of("mouth")]
   var basket = basket_of(balls)
-  expect basket.record(rally_of(each("leaks leaps", bride)), each(Outcome.all)) is none
+  expect basket.record(rally_of(each("leaks leaps", bride)), each(Outcome.all)) == :ball_gone
   expect basket.balls == balls
 }

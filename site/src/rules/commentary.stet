@@ -1,5 +1,5 @@
 // What the page says about the state of play.
-import ./basket { stars_to_learn }
+import ./basket { Award, stars_to_learn }
 import ./contest { Contest }
 import ./dictionary { Level }
 import ./point { Point }
@@ -36,14 +36,13 @@ pub fn describe(contest: Contest) -> Call {
   }
 }
 
-// `stars` are those that the ball's outcome left it with, or none if it had left the basket.
-pub fn describe_practice(round: Round, stars: Int?) -> Call {
+pub fn describe_practice(round: Round, award: Award?) -> Call {
   outcome = round.outcome() else return describe_play(round.point)
   ball = round.ball().word().upper_ascii()
   headline = round.reply().map(reply => "You hit {reply.upper_ascii()}") else "Out of time"
   detail = match outcome {
-    _ if stars is none => "Another tab has taken out this ball, so the basket stays as it is."
-    :unaided if stars == stars_to_learn => "That's its second star, so {ball} is learned!"
+    _ if award == :ball_gone => "Another tab has taken out this ball, so the basket stays as it is."
+    :unaided if award == :stars(stars_to_learn) => "That's its second star, so {ball} is learned!"
     :unaided => "That earns a star. One more, and {ball} is learned."
     :hinted => "The hint was showing, so its stars stay as they were."
     :missed => "{ball} goes to the back of the basket, with no stars."

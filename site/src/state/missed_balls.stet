@@ -1,7 +1,7 @@
 // The basket, as the browser remembers it. It's apart from the profile, so that neither can be lost
 // to damage in the other, or to a tab that still has a page from before there were baskets.
 import storage
-import ../rules/basket { Ball, Basket, Outcome }
+import ../rules/basket { Award, Ball, Basket, Outcome }
 import ../rules/rally { Rally }
 import ../rules/saved_basket { SavedBasket }
 
@@ -13,12 +13,16 @@ pub live is_unreadable = @saved.is_unreadable
 // A tab that was frozen may not have heard what another did.
 pub fn read_again() { @saved.read_again() }
 
+// Another tab may have changed a ball's stars since it was read. One that has gone keeps its own.
+pub fn stars_of(ball: Ball) -> Int {
+  @kept.balls.first_where(other => other.rally == ball.rally)?.stars else ball.stars
+}
+
 pub fn add(missed: Ball) {
   @saved.change(it => change(edit it, newest => newest.add(missed)))
 }
 
-// Gives the stars that the ball has now, or none if it's no longer in the basket.
-pub fn record(practiced: Rally, outcome: Outcome) -> Int? {
+pub fn record(practiced: Rally, outcome: Outcome) -> Award {
   @saved.change(it => change(edit it, newest => newest.record(practiced, outcome)))
 }
 

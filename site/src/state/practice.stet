@@ -1,5 +1,5 @@
 // The round that's being practiced, and what it has done to the basket.
-import ../rules/basket { stars_to_learn }
+import ../rules/basket { Award, stars_to_learn }
 import ../rules/round { Round }
 import ../rules/word { Word }
 import ./missed_balls
@@ -7,19 +7,16 @@ import ./profile
 
 pub var current: Round? = none
 
-// For each outcome, the stars that it left its ball with, or none if that had left the basket.
-var awards: List<Int?> = []
+// There's one of these for each outcome.
+var awards: List<Award> = []
 
-pub live award: Int? = @awards.get(@current?.index else 0) else none
-pub live learned = @awards.count(given => given == stars_to_learn)
+// This is none while the ball can still be returned.
+pub live award: Award? = @awards.get(@current?.index else 0)
+pub live learned = @awards.count(given => given == :stars(stars_to_learn))
 
-// Another tab may have changed the ball's stars since the round began.
-pub live stars: Int = if @current?.ball() is some(fed) {
-  @award
-    else missed_balls.kept.balls.first_where(ball => ball.rally == fed.rally)?.stars
-    else fed.stars
-} else {
-  0
+pub live stars: Int = match @award {
+  some(:stars(given)) => given
+  some(:ball_gone) | none => @current.map(playing => missed_balls.stars_of(playing.ball())) else 0
 }
 
 // A page can go at any moment, so no outcome may be left waiting to be saved.
