@@ -90,6 +90,6 @@ fn paint_clock(brush: Brush, ball: Spot, turn: Turn) {
     brush.stroke(8.0, "#0b1320bb")
     brush.pen.begin_path()
     brush.pen.arc(0, 0, 19, 0, tau * turn.share_left)
-    brush.stroke(4.5, if turn.seconds_left <= 3 { alarm_red } else { chalk })
+    brush.stroke(4.5, if turn.is_clock_low() { alarm_red } else { chalk })
   })
 }

@@ -20,6 +20,9 @@ pub data Turn {
   hint: Text?,
 }
 
+// The count of seconds and the ring around the ball both turn red for this.
+pub fn Turn.is_clock_low(self) -> Bool { @seconds_left <= 3 }
+
 pub fn turn_of(point: Point, wants_hints: Bool) -> Turn {
   Turn {
     ball: point.rally.ball().word,

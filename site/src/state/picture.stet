@@ -36,8 +36,8 @@ fn current_entry() -> Entry? {
   if not session.accepts_letters { return none }
   wants_hints = practice.current?.wants_hints else profile.wants_hints
   turn = session.point.map(point => turn_of(point, wants_hints))
-  if session.fault is some(fault) and fault.age < refusal_time and session.typed.is_empty() {
-    return Entry { typed: fault.attempt, since_refused: F64(fault.age), turn }
+  if session.refused is some(refused) and refused.age < refusal_time and session.typed.is_empty() {
+    return Entry { typed: refused.attempt, since_refused: F64(refused.age), turn }
   }
 
   Entry { typed: session.typed, turn }

@@ -15,13 +15,13 @@ import ./profile
 // Someone who is still typing as the point ends shouldn't skip its result by accident.
 const time_before_next_point = 700
 
-// A word that was refused, and how long ago. A turn's faults are numbered from 1.
-pub data Fault { number: Int, attempt: Word, message: Text, age: Int = 0 }
+// A turn's refused words are numbered from 1, and `age` is how long ago this one was typed.
+pub data RefusedWord { number: Int, attempt: Word, message: Text, age: Int = 0 }
 
 pub var current: Contest? = none
 pub var is_paused = false
 pub var typed = ""
-pub var fault: Fault? = none
+pub var refused: RefusedWord? = none
 
 // The point that's being played, or that has just ended.
 pub live point: Point? = @current?.point() else practice.current?.point
@@ -92,7 +92,7 @@ pub fn advance(elapsed: Size) {
     record_win()
   }
 
-  if edit @fault is some(latest) { latest.age += elapsed }
+  if edit @refused is some(latest) { latest.age += elapsed }
   if not @accepts_letters { clear_entry() }
 }
 
@@ -136,10 +136,10 @@ pub fn type_letter(letter: Str) {
 pub fn erase_letter() { @typed.truncate(max(@typed.size - 1, 0)) }
 
 pub fn play(attempt: Word) {
-  number = (@fault?.number else 0) + 1
+  number = (@refused?.number else 0) + 1
   clear_entry()
   if try_playing(attempt) is some(message) {
-    @fault = Fault { number, attempt, message }
+    @refused = RefusedWord { number, attempt, message }
   } else {
     record_rally()
   }
@@ -162,5 +162,5 @@ fn answer(attempt: Word) {
 
 fn clear_entry() {
   @typed = ""
-  @fault = none
+  @refused = none
 }

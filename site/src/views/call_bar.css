@@ -12,7 +12,7 @@
 h2 { margin: 0; font-size: 1.5rem; font-weight: 800 }
 p { margin: 0; color: var(--muted-foreground); font-size: 1.05rem }
 [role="timer"] { color: var(--ball); font-size: 2.2rem; font-weight: 800; font-variant-numeric: tabular-nums }
-p.fault { color: var(--alarm); font-weight: 800 }
+p.refused, p.low { color: var(--alarm); font-weight: 800 }
 
 .choices { display: flex; flex: none; gap: 0.6rem }
 button { min-height: 2.9rem; padding-inline: 1.1rem; font-size: 1.05rem }

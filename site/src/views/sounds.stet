@@ -1,14 +1,14 @@
-// The sounds of a match. Replays are silent, since they never end.
+// The sounds of a match or a round. Replays are silent, since they never end.
 import ../state/picture
 import ../state/profile
 import ../state/session
 import ./speakers { Speakers }
 
-// This draws nothing, and listens to the match for as long as it's on the page.
+// This draws nothing, and listens to the play for as long as it's on the page.
 pub view Sounds() {
   live shots_struck = picture.scene.shots_struck
   live is_point_over = picture.scene.since_miss > 0.0
-  live fault_number = session.fault?.number
+  live refusal_number = session.refused?.number
 
   task sound_shots {
     restart on @shots_struck
@@ -26,9 +26,9 @@ pub view Sounds() {
   }
 
   task sound_refusals {
-    restart on @fault_number
+    restart on @refusal_number
 
-    if @fault_number is not none { play_tone(170.0, 120.0, 0.25, 0.35) }
+    if @refusal_number is not none { play_tone(170.0, 120.0, 0.25, 0.35) }
   }
 
   task sound_applause {
