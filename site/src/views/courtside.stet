@@ -2,17 +2,16 @@
 import icons { Icon }
 import widgets/dialog
 import ../rules/commentary { opponent_name }
-import ../state/double_click
 import ../state/navigation
 import ../state/profile
 import ../state/session
+import ./pointer
 import ./rally_list { RallyList }
 
 // The children say how things stand, above the rally's words.
 pub view CourtPanel(children: view()) {
   <aside class="panel">
-    // A pointer leaves the focus where it is, so Enter does what it would have done before.
-    <header on.mousedown={event.prevent_default()}>
+    <header on.mousedown={pointer.keep_focus(event)}>
       <h1>"Five Lane Word Tennis"</h1>
       <button
         class="ghost icon"
@@ -45,7 +44,7 @@ pub view PauseDialog(quit_label: Str) {
   <dialog.Dialog
     aria-label="Paused"
     on.close={session.resume()}
-    on.click={if event.target_is_self { double_click.ignore_rest_of(event) }}
+    on.click={if event.target_is_self { pointer.ignore_rest_of(event) }}
     on.keydown.escape={if event.repeat { event.prevent_default() }}
   >
     <h2>"Play is suspended"</h2>

@@ -1,7 +1,7 @@
 .keyboard { grid-area: keys; display: none; align-content: end; gap: 5px; padding: 6px 4px 10px }
 .keyboard > div { display: flex; justify-content: center; gap: 4px }
 
-button {
+.key {
   width: calc(10% - 4px);
   min-width: 0;
   height: clamp(2.3rem, 5.6dvh, 3.4rem);
@@ -16,7 +16,7 @@ button {
   touch-action: manipulation;
 }
 
-button:active { background: var(--ball); color: var(--ink) }
+.key:active { background: var(--ball); color: var(--ink) }
 .erase { width: 16% }
 
 @media (pointer: coarse), (max-width: 50rem) and (orientation: portrait) {

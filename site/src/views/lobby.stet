@@ -4,10 +4,10 @@ import ../rules/commentary { opponent_name }
 import ../rules/dictionary { Level }
 import ../rules/timing { Pace, human_time }
 import ../rules/word { lane_count }
-import ../state/double_click
 import ../state/navigation
 import ../state/profile
 import ./help { HowToPlay, WordBook }
+import ./pointer { StartButton }
 import ./practice_button { PracticeButton }
 import ./rally_list { Example }
 
@@ -30,16 +30,9 @@ pub view Lobby() {
       />
       "A hint when half my time is gone"
     </label>
-    <button
-      class="primary play"
-      autofocus
-      on.click={
-        double_click.ignore_rest_of(event)
-        navigation.start_match()
-      }
-    >
+    <StartButton class="primary play" autofocus on.press={navigation.start_match()}>
       "Play {opponent_name(profile.level)}"
-    </button>
+    </StartButton>
     <footer>
       <PracticeButton/>
       if profile.best_rally is some(best) {

@@ -3,10 +3,10 @@ import ../rules/commentary { opponent_name }
 import ../rules/contest { Contest }
 import ../rules/round { Round }
 import ../rules/statistics { Statistics }
-import ../state/double_click
 import ../state/missed_balls
 import ../state/navigation
 import ../state/practice
+import ./pointer { StartButton }
 import ./practice_button { PracticeButton }
 import ./replay { ReplayBadge, ReplayedWords }
 
@@ -19,20 +19,16 @@ pub view MatchResults(finished: Contest) {
     <h1 class="banner">{verdict(finished)}</h1>
     <dl class="figures">
       <Figure label="Points won" count={@totals.points.human} against={@totals.points.computer}/>
-      <Figure label="Lanes run" count={@totals.lanes_run.human} against={@totals.lanes_run.computer}/>
+      <Figure
+        label="Lanes run"
+        count={@totals.lanes_run.human}
+        against={@totals.lanes_run.computer}
+      />
       <Figure label="Tweeners" count={@totals.tweeners.human} against={@totals.tweeners.computer}/>
     </dl>
     // Neither takes the focus, or a second press of Enter would skip the replay.
     <div class="buttons">
-      <button
-        class="primary"
-        on.click={
-          double_click.ignore_rest_of(event)
-          navigation.start_rematch()
-        }
-      >
-        "Rematch"
-      </button>
+      <StartButton class="primary" on.press={navigation.start_rematch()}>"Rematch"</StartButton>
       <button on.click={navigation.show_lobby()}>"Change opponent"</button>
     </div>
     <PracticeButton/>
