@@ -1,8 +1,10 @@
 import widgets/toasts
 import ./state/navigation
+import ./state/pausing
 import ./state/practice
 import ./state/projector
 import ./state/session
+import ./state/typing
 import ./views/damage_report { DamageReport }
 import ./views/lobby { Lobby }
 import ./views/match_screen { MatchScreen }
@@ -23,7 +25,11 @@ task keep_time {
     now = (await Window.next_frame()).to_int_clamped()
     elapsed = (now - last_frame).clamp(0, longest_frame)
     projector.advance(elapsed)
-    session.advance(elapsed)
+    if not pausing.is_paused {
+      session.advance(elapsed)
+      typing.advance(elapsed)
+    }
+
     last_frame = now
   }
 }
@@ -32,13 +38,13 @@ fn press_key(event: KeyEvent) {
   if event.ctrl or event.meta or event.alt or navigation.screen != :court { return }
   key = event.key.lower_ascii()
   match key {
-    "escape" => if not event.repeat { session.pause() }
-    "backspace" => session.erase_letter()
+    "escape" => if not event.repeat { pausing.pause() }
+    "backspace" => typing.erase_letter()
     "enter" if event.target_is_self => if not event.repeat { navigation.leave_point() }
     _ if key.size == 1 and key[0] is 'a'..='z' => {
       // People press Enter after a word out of habit, so no button may be left with the focus.
       Window.focus("arena")
-      if not event.repeat { session.type_letter(key) }
+      if not event.repeat { typing.type_letter(key) }
     }
     else => return
   }

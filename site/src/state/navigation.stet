@@ -2,10 +2,12 @@
 import router
 import widgets/toasts
 import ../rules/rally_text
+import ./pausing
 import ./practice
 import ./profile
 import ./projector
 import ./session
+import ./typing
 
 pub type Screen = lobby | court | results | round_results | personal_best | shared_rally
 
@@ -14,6 +16,8 @@ pub var screen = Screen.lobby
 pub fn show_lobby() {
   if @screen == :shared_rally { router.replace("?") }
   session.end()
+  typing.clear()
+  pausing.resume()
   projector.show(projector.exhibition())
   @screen = :lobby
 }

@@ -7,6 +7,7 @@ import ./practice
 import ./profile
 import ./projector
 import ./session
+import ./typing
 
 // A refused word stays on the court for this long, unless another is begun.
 const refusal_time = 500
@@ -36,9 +37,9 @@ fn current_entry() -> Entry? {
   if not session.accepts_letters { return none }
   wants_hints = practice.current?.wants_hints else profile.wants_hints
   turn = session.point.map(point => turn_of(point, wants_hints))
-  if session.refused is some(refused) and refused.age < refusal_time and session.typed.is_empty() {
+  if typing.refused is some(refused) and refused.age < refusal_time and typing.typed.is_empty() {
     return Entry { typed: refused.attempt, since_refused: F64(refused.age), turn }
   }
 
-  Entry { typed: session.typed, turn }
+  Entry { typed: typing.typed, turn }
 }

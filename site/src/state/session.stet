@@ -1,4 +1,4 @@
-// The match that's being played, and the typing and pausing that it shares with practice.
+// The match that's being played, and the way through to practice.
 import router
 import ../rules/basket { Basket }
 import ../rules/commentary
@@ -15,18 +15,12 @@ import ./profile
 // Someone who is still typing as the point ends shouldn't skip its result by accident.
 const time_before_next_point = 700
 
-// A turn's refused words are numbered from 1, and `age` is how long ago this one was typed.
-pub data RefusedWord { number: Int, attempt: Word, message: Text, age: Int = 0 }
-
 pub var current: Contest? = none
-pub var is_paused = false
-pub var typed = ""
-pub var refused: RefusedWord? = none
 
 // The point that's being played, or that has just ended.
 pub live point: Point? = @current?.point() else practice.current?.point
 
-live is_rallying = @point is some(played) and not played.is_over()
+pub live is_rallying = @point is some(played) and not played.is_over()
 live shots_so_far = @current?.rally_so_far()?.shots.size else 0
 pub live accepts_letters = @current?.awaits_human() else @point?.awaits_human() else false
 
@@ -46,33 +40,17 @@ tested claim @current is none or practice.current is none
 
 pub fn start(level: Level, pace: Pace) {
   @current = Contest(level, pace, Random.below(1 << 48))
-  clear_entry()
 }
 
 // Returns false if there's nothing to practice.
 pub fn start_practice() -> Bool {
   end()
-  clear_entry()
   practice.start()
 }
 
 pub fn end() {
   @current = none
   practice.end()
-  @is_paused = false
-}
-
-pub fn pause() { @is_paused = true }
-
-pub fn resume() { @is_paused = false }
-
-task pause_when_away {
-  run while @is_rallying
-
-  loop {
-    await Window.wait_for(["blur"])
-    pause()
-  }
 }
 
 task ask_before_losing_match {
@@ -82,7 +60,6 @@ task ask_before_losing_match {
 }
 
 pub fn advance(elapsed: Size) {
-  if @is_paused { return }
   (was_rallying, shots_before) = (@is_rallying, @shots_so_far)
   if edit @current is some(playing) { playing.advance(elapsed) }
   practice.advance(elapsed)
@@ -91,9 +68,6 @@ pub fn advance(elapsed: Size) {
     record_miss()
     record_win()
   }
-
-  if edit @refused is some(latest) { latest.age += elapsed }
-  if not @accepts_letters { clear_entry() }
 }
 
 // This is done at each shot, since the rally may never be finished.
@@ -126,41 +100,18 @@ fn basket_to_serve_from() -> Basket {
   missed_balls.kept
 }
 
-// The fifth letter plays the word, since every moment counts.
-pub fn type_letter(letter: Str) {
-  if not @accepts_letters { return }
-  @typed.add(letter)
-  if Word.of(copy @typed) is some(attempt) { play(attempt) }
-}
-
-pub fn erase_letter() { @typed.truncate(max(@typed.size - 1, 0)) }
-
-pub fn play(attempt: Word) {
-  number = (@refused?.number else 0) + 1
-  clear_entry()
-  if try_playing(attempt) is some(message) {
-    @refused = RefusedWord { number, attempt, message }
-  } else {
-    record_rally()
-  }
-}
-
 // Gives the reason, if the word is refused.
-fn try_playing(attempt: Word) -> Text? {
+pub fn try_playing(attempt: Word) -> Text? {
   if edit @current is some(playing) and playing.phase is :choosing_serve(_) {
-    if playing.serve(attempt) { return none }
-    return "{attempt.upper_ascii()} isn't one of your three serves."
+    if not playing.serve(attempt) { return "{attempt.upper_ascii()} isn't one of your three serves." }
+  } else {
+    answer(attempt) catch refusal { return commentary.explain_refusal(refusal, attempt) }
   }
 
-  answer(attempt) catch refusal { return commentary.explain_refusal(refusal, attempt) }
+  record_rally()
   none
 }
 
 fn answer(attempt: Word) {
   if edit @current is some(playing) { playing.answer(attempt) } else { practice.answer(attempt) }
-}
-
-fn clear_entry() {
-  @typed = ""
-  @refused = none
 }

@@ -3,6 +3,7 @@ import icons { Icon }
 import widgets/dialog
 import ../rules/commentary { opponent_name }
 import ../state/navigation
+import ../state/pausing
 import ../state/profile
 import ../state/session
 import ./pointer
@@ -22,7 +23,7 @@ pub view CourtPanel(children: view()) {
       >
         <Icon name={if profile.is_muted { icons.volume_x } else { icons.volume_2 }}/>
       </button>
-      <button class="ghost icon" aria-label="Pause" title="Pause (Esc)" on.click={session.pause()}>
+      <button class="ghost icon" aria-label="Pause" title="Pause (Esc)" on.click={pausing.pause()}>
         <Icon name={icons.pause}/>
       </button>
     </header>
@@ -43,7 +44,7 @@ pub view CourtPanel(children: view()) {
 pub view PauseDialog(quit_label: Str) {
   <dialog.Dialog
     aria-label="Paused"
-    on.close={session.resume()}
+    on.close={pausing.resume()}
     on.click={if event.target_is_self { pointer.ignore_rest_of(event) }}
     on.keydown.escape={if event.repeat { event.prevent_default() }}
   >
@@ -51,7 +52,7 @@ pub view PauseDialog(quit_label: Str) {
     <p>"The clock is stopped until you come back."</p>
     <footer>
       <button on.click={navigation.show_lobby()}>{quit_label}</button>
-      <button class="primary" autofocus on.click={session.resume()}>"Resume"</button>
+      <button class="primary" autofocus on.click={pausing.resume()}>"Resume"</button>
     </footer>
   </dialog.Dialog>
 }

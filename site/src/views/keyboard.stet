@@ -1,6 +1,6 @@
 // Keys for a touch screen. The device's own keyboard would cover the court and correct the words.
 import icons { Icon }
-import ../state/session
+import ../state/typing
 import ./pointer { KeyButton }
 
 const rows = ["qwertyuiop", "asdfghjkl", "zxcvbnm"]
@@ -10,12 +10,12 @@ pub view Keyboard() {
     for index, row in rows key index {
       <div>
         for letter in row.bytes {
-          <KeyButton class="key" on.press={session.type_letter("{Char(letter)}")}>
+          <KeyButton class="key" on.press={typing.type_letter("{Char(letter)}")}>
             "{Char(letter)}"
           </KeyButton>
         }
         if index == rows.size - 1 {
-          <KeyButton class="key erase" aria-label="Erase" on.press={session.erase_letter()}>
+          <KeyButton class="key erase" aria-label="Erase" on.press={typing.erase_letter()}>
             <Icon name={icons.delete}/>
           </KeyButton>
         }

@@ -1,6 +1,7 @@
 import ../rules/commentary
 import ../rules/contest { Contest }
 import ../rules/word { Word }
+import ../state/pausing
 import ../state/session
 import ./call_bar { CallBar }
 import ./courtside { CourtPanel, PauseDialog }
@@ -17,7 +18,7 @@ pub view MatchScreen(current: Contest) {
   />
   <Keyboard/>
   <Sounds/>
-  if session.is_paused { <PauseDialog quit_label="Quit the match"/> }
+  if pausing.is_paused { <PauseDialog quit_label="Quit the match"/> }
 }
 
 fn serves_on_offer(current: Contest) -> List<Word> {

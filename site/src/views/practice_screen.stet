@@ -3,8 +3,8 @@ import icons { Icon }
 import ../rules/basket { stars_to_learn }
 import ../rules/commentary { opponent_name }
 import ../rules/round { Round }
+import ../state/pausing
 import ../state/practice
-import ../state/session
 import ./call_bar { CallBar }
 import ./courtside { CourtPanel, PauseDialog }
 import ./keyboard { Keyboard }
@@ -24,7 +24,7 @@ pub view PracticeScreen(current: Round) {
   // A phone needs the room for the list.
   if not current.point.is_over() { <Keyboard/> }
   <Sounds key={current.index}/>
-  if session.is_paused { <PauseDialog quit_label="Quit practice"/> }
+  if pausing.is_paused { <PauseDialog quit_label="Quit practice"/> }
 }
 
 view Progress(current: Round) {

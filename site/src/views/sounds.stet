@@ -1,14 +1,14 @@
 // The sounds of a match or a round. Replays are silent, since they never end.
 import ../state/picture
 import ../state/profile
-import ../state/session
+import ../state/typing
 import ./speakers { Speakers }
 
 // This draws nothing, and listens to the play for as long as it's on the page.
 pub view Sounds() {
   live shots_struck = picture.scene.shots_struck
   live is_point_over = picture.scene.since_miss > 0.0
-  live refusal_number = session.refused?.number
+  live refusal_number = typing.refused?.number
 
   task sound_shots {
     restart on @shots_struck
