@@ -1,7 +1,6 @@
 import widgets/toasts
 import ./state/navigation
 import ./state/pausing
-import ./state/practice
 import ./state/projector
 import ./state/session
 import ./state/typing
@@ -35,7 +34,7 @@ task keep_time {
 }
 
 fn press_key(event: KeyEvent) {
-  if event.ctrl or event.meta or event.alt or navigation.screen != :court { return }
+  if event.ctrl or event.meta or event.alt or session.current is none { return }
   key = event.key.lower_ascii()
   match key {
     "escape" => if not event.repeat { pausing.pause() }
@@ -57,24 +56,26 @@ view Page() {
     id="arena"
     tabindex="-1"
     class="arena dark"
-    class.in-play={navigation.screen == :court}
+    class.in-play={session.current is not none}
     on.keydown={press_key(event)}
   >
     <Stage/>
-    if navigation.screen != :court { <DamageReport/> }
-    match navigation.screen {
-      :lobby => <Lobby/>
-      :court => {
-        if session.current is some(current) { <MatchScreen current={current}/> }
-        if practice.current is some(current) { <PracticeScreen current={current}/> }
-      }
-      :results => if session.current is some(finished) { <MatchResults finished={finished}/> }
-      :round_results => if practice.current is some(finished) {
-        <RoundResults finished={finished}/>
-      }
-      :personal_best => <ReplayScreen title="Your best rally" person="You"/>
-      :shared_rally => <ReplayScreen title="A friend's rally" person="Friend"/>
+    match session.current {
+      some(:contest(current)) => <MatchScreen current={current}/>
+      some(:practice(current)) => <PracticeScreen current={current}/>
+      none => <OffCourt/>
     }
     <toasts.ToastList/>
   </main>
+}
+
+view OffCourt() {
+  <DamageReport/>
+  match navigation.screen {
+    :lobby => <Lobby/>
+    :match_results(finished) => <MatchResults finished={finished}/>
+    :round_results(finished) => <RoundResults finished={finished}/>
+    :personal_best => <ReplayScreen title="Your best rally" person="You"/>
+    :shared_rally => <ReplayScreen title="A friend's rally" person="Friend"/>
+  }
 }

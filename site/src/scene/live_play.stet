@@ -1,6 +1,5 @@
 // A point that's being played. Time slows down for the person: the ball rushes over the net,
 // bounces, and then creeps toward them for as long as their clock runs.
-import ../rules/contest { Phase }
 import ../rules/point { Flight, Point }
 import ../rules/word { is_anagram }
 import ./scene { Instant, Scene, bounce, short_reach }
@@ -9,14 +8,9 @@ import ./space { blend, ease }
 // The time constant of the ball's rush over the net.
 const rush_time = 330.0
 
-pub fn scene_of(phase: Phase) -> Scene {
-  match phase {
-    :choosing_serve(_) => scene.toss(:human, 0.0)
-    :playing(point) | :point_over(point) => scene_of_point(point)
-  }
-}
-
-pub fn scene_of_point(point: Point) -> Scene {
+// There's no point yet while the person is choosing a serve.
+pub fn scene_of(played: Point?) -> Scene {
+  point = played else return scene.toss(:human, 0.0)
   if point.flight.is_struck() { in_flight(point) } else { in_windup(point) }
 }
 

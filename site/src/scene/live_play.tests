@@ -9,13 +9,13 @@ test "the ball waits on the person's side, and goes to their racket when they an
   var rng = random.new(1)
   var played = Point(rally_of("stare start"), :rookie, :standard, edit rng)
   played.advance(toss_time + 3_000)
-  waiting = scene_of(:playing(played))
+  waiting = scene_of(played)
   expect 0.05 < waiting.trail[0].depth < 0.2
 
   played.answer("smart", edit rng)
-  expect scene_of(:playing(played)).trail[0] == waiting.trail[0]
+  expect scene_of(played).trail[0] == waiting.trail[0]
   played.advance(swing_time)
-  hit = scene_of(:playing(played))
+  hit = scene_of(played)
   expect hit.trail[0].depth == 0.0 and hit.shot?.word == "smart" and 1.5 < hit.human.x < 2.5
 }
 
@@ -24,15 +24,15 @@ test "a tweener starts from where the ball and the player are, and is struck 250
   var played = Point(rally_of("demon lemon"), :rookie, :standard, edit rng)
   expect played.flight.time_limit == 14_000
   played.advance(toss_time + each(200, 6_000, 13_900))
-  waiting = scene_of(:playing(played))
+  waiting = scene_of(played)
   played.answer("melon", edit rng)
-  expect scene_of(:playing(played)).trail[0] == waiting.trail[0]
-  expect scene_of(:playing(played)).human == waiting.human
+  expect scene_of(played).trail[0] == waiting.trail[0]
+  expect scene_of(played).human == waiting.human
 
   played.advance(249)
-  expect scene_of(:playing(played)).shot?.word == "lemon"
+  expect scene_of(played).shot?.word == "lemon"
   played.advance(1)
-  hit = scene_of(:playing(played))
+  hit = scene_of(played)
   expect hit.shot?.word == "melon" and hit.human.tweener == 1.0 and hit.trail[0].height < 0.2
 }
 
@@ -61,18 +61,18 @@ fn watch_point(opening: Str, server: Side, wait: Int, seed: Int) -> Rally {
   var played = Point(rally_of(opening, server: server), :legend, :quick, edit rng)
   played.advance(toss_time)
   most_shots = played.rally.shots.size + 3
-  var shown = scene_of(:playing(played))
+  var shown = scene_of(played)
   while played.flight.overtime() < 1_000 and played.shots_struck() <= most_shots {
     if played.awaits_human()
         and (played.flight.elapsed() >= wait or played.flight.time_left() == 1) {
       returns = copy played.flight.returns
       tweener = returns.first_where(reply => is_anagram(played.rally.ball().word, reply))
       played.answer(tweener else returns[rng.below(returns.size)], edit rng)
-      expect scene_of(:playing(played)) == shown
+      expect scene_of(played) == shown
     }
 
     played.advance(1)
-    next = scene_of(:playing(played))
+    next = scene_of(played)
     expect_glide(shown, next)
     shown = next
   }
@@ -110,16 +110,16 @@ test "a practice ball glides to where it was hit from, and then comes just as it
 
   var fed = Point.feed(rally, :rookie, :standard)
   for _ in 0..feed_time {
-    before = scene_of_point(fed)
+    before = scene_of(fed)
     expect before.shots_struck == rally.shots.size - 1
     fed.advance(1)
-    expect_glide(before, scene_of_point(fed))
+    expect_glide(before, scene_of(fed))
   }
 
   var rng = random.new(1)
   var played = Point(rally, :rookie, :standard, edit rng)
   played.advance(toss_time)
-  expect scene_of_point(fed) == scene_of(:playing(played))
+  expect scene_of(fed) == scene_of(played)
 }
 
 test "a serve is tossed and hit in practice just as in a match" {
@@ -128,7 +128,7 @@ test "a serve is tossed and hit in practice just as in a match" {
   var fed = Point.feed(serve, :rookie, :standard)
   var played = Point(serve, :rookie, :standard, edit rng)
   for _ in 0..20 {
-    expect scene_of_point(fed) == scene_of(:playing(played))
+    expect scene_of(fed) == scene_of(played)
     fed.advance(50)
     played.advance(50)
   }

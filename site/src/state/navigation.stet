@@ -1,60 +1,72 @@
-// Which screen is showing, and the moves from one to another.
+// The moves from one screen to another.
 import router
 import widgets/toasts
+import ../rules/contest { Contest }
 import ../rules/rally_text
+import ./match_play
 import ./pausing
-import ./practice
+import ./practice { Practice }
 import ./profile
 import ./projector
 import ./session
 import ./typing
 
-pub type Screen = lobby | court | results | round_results | personal_best | shared_rally
+pub type Screen =
+  | lobby
+  | match_results(Contest)
+  | round_results(Practice)
+  | personal_best
+  | shared_rally
 
+// What shows whenever nothing is being played.
 pub var screen = Screen.lobby
 
 pub fn show_lobby() {
-  if @screen == :shared_rally { router.replace("?") }
-  session.end()
-  typing.clear()
-  pausing.resume()
+  if @screen is :shared_rally { router.replace("?") }
+  leave_court()
   projector.show(projector.exhibition())
   @screen = :lobby
 }
 
 pub fn start_match() {
-  session.start(profile.level, profile.pace)
-  @screen = :court
+  session.start(:contest(match_play.start(profile.level, profile.pace)))
 }
 
 // Another tab may have changed the profile since, so this goes by the match that was just played.
-pub fn start_rematch() {
-  played = session.current else return
-  session.start(played.level, played.pace)
-  @screen = :court
+pub fn start_rematch(played: Contest) {
+  session.start(:contest(match_play.start(played.level, played.pace)))
 }
 
 // Another tab may have just emptied the basket.
 pub fn start_practice() {
-  if session.start_practice() { @screen = :court } else { show_lobby() }
+  if practice.start() is some(started) { session.start(:practice(started)) } else { show_lobby() }
 }
 
 pub fn leave_point() {
   if not session.may_leave_point { return }
-  if session.is_match_over { return show_results() }
-  if practice.current?.is_on_last_ball() == true { return show_round_results() }
-  session.start_next_point()
-}
-
-fn show_round_results() {
-  projector.show(projector.exhibition())
-  @screen = :round_results
+  if session.standing?.is_last_point == true { show_results() } else { session.start_next_point() }
 }
 
 fn show_results() {
-  best = session.current?.best_rally() else return
-  projector.show(best)
-  @screen = :results
+  played = session.current else return
+  match played {
+    :contest(finished) => {
+      projector.show(finished.best_rally() else return, court: finished.level)
+      @screen = :match_results(finished)
+    }
+    :practice(finished) => {
+      projector.show(projector.exhibition(), court: finished.round.point.level)
+      @screen = :round_results(finished)
+    }
+  }
+
+  leave_court()
+}
+
+fn leave_court() {
+  session.end()
+  typing.clear()
+  pausing.resume()
 }
 
 pub fn show_personal_best() {

@@ -2,9 +2,6 @@
 // replay.
 import ../scene/entry { Entry, turn_of }
 import ../scene/live_play
-import ./navigation
-import ./practice
-import ./profile
 import ./projector
 import ./session
 import ./typing
@@ -14,12 +11,10 @@ const refusal_time = 500
 
 const cheer_time = 2_200.0
 
-pub live level = session.current?.level else session.point?.level else profile.level
+pub live level = session.standing?.level else projector.level
 
-pub live scene = if navigation.screen == :court and session.current is some(current) {
-  live_play.scene_of(current.phase)
-} else if navigation.screen == :court and session.point is some(fed) {
-  live_play.scene_of_point(fed)
+pub live scene = if session.standing is some(standing) {
+  live_play.scene_of(standing.point)
 } else {
   projector.scene
 }
@@ -34,9 +29,9 @@ pub live cheer = if @scene.receiver == :computer {
 pub live entry = current_entry()
 
 fn current_entry() -> Entry? {
-  if not session.accepts_letters { return none }
-  wants_hints = practice.current?.wants_hints else profile.wants_hints
-  turn = session.point.map(point => turn_of(point, wants_hints))
+  standing = try session.standing
+  if not standing.awaits_human { return none }
+  turn = standing.point.map(point => turn_of(point, standing.wants_hints))
   if typing.refused is some(refused) and refused.age < refusal_time and typing.typed.is_empty() {
     return Entry { typed: refused.attempt, since_refused: F64(refused.age), turn }
   }

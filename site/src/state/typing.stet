@@ -1,5 +1,8 @@
 // The word that the person is typing, and the last one that was refused.
+import ../rules/commentary
+import ../rules/rally { Refusal }
 import ../rules/word { Word }
+import ./match_play { NotOffered }
 import ./session
 
 // A turn's refused words are numbered from 1, and `age` is how long ago this one was typed.
@@ -20,9 +23,19 @@ pub fn erase_letter() { @typed.truncate(max(@typed.size - 1, 0)) }
 pub fn play(attempt: Word) {
   number = (@refused?.number else 0) + 1
   clear()
-  if session.try_playing(attempt) is some(message) {
-    @refused = RefusedWord { number, attempt, message }
+  if try_playing(attempt) is some(message) { @refused = RefusedWord { number, attempt, message } }
+}
+
+// Gives the reason, if the word is refused.
+fn try_playing(attempt: Word) -> Text? {
+  session.play_word(attempt) catch reason {
+    return match reason {
+      Refusal(refusal) => commentary.explain_refusal(refusal, attempt)
+      NotOffered(_) => "{attempt.upper_ascii()} isn't one of your three serves."
+    }
   }
+
+  none
 }
 
 // Nothing is left over once the person's turn has ended.

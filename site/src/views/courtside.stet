@@ -28,7 +28,7 @@ pub view CourtPanel(children: view()) {
       </button>
     </header>
     children()
-    if session.point is some(point) {
+    if session.standing?.point is some(point) {
       <RallyList
         title="This rally"
         played={point.rally}

@@ -1,11 +1,10 @@
 // The end of a match or a round.
 import ../rules/commentary { opponent_name }
 import ../rules/contest { Contest }
-import ../rules/round { Round }
 import ../rules/statistics { Statistics }
 import ../state/missed_balls
 import ../state/navigation
-import ../state/practice
+import ../state/practice { Practice }
 import ./pointer { StartButton }
 import ./practice_button { PracticeButton }
 import ./replay { ReplayBadge, ReplayedWords }
@@ -28,7 +27,9 @@ pub view MatchResults(finished: Contest) {
     </dl>
     // Neither takes the focus, or a second press of Enter would skip the replay.
     <div class="buttons">
-      <StartButton class="primary" on.press={navigation.start_rematch()}>"Rematch"</StartButton>
+      <StartButton class="primary" on.press={navigation.start_rematch(finished)}>
+        "Rematch"
+      </StartButton>
       <button on.click={navigation.show_lobby()}>"Change opponent"</button>
     </div>
     <PracticeButton/>
@@ -46,15 +47,15 @@ fn verdict(finished: Contest) -> Text {
   }
 }
 
-pub view RoundResults(finished: Round) {
-  live missed = finished.outcomes.count(outcome => outcome == :missed)
+pub view RoundResults(finished: Practice) {
+  live missed = finished.round.outcomes.count(outcome => outcome == :missed)
 
   <aside class="panel">
     <h1 class="banner">"Round over"</h1>
     <dl class="figures">
-      <Figure label="Returned" count={finished.outcomes.size - @missed}/>
+      <Figure label="Returned" count={finished.round.outcomes.size - @missed}/>
       <Figure label="Missed" count={@missed}/>
-      <Figure label="Learned" count={practice.learned}/>
+      <Figure label="Learned" count={finished.count_learned()}/>
     </dl>
     // Neither takes the focus, or a second press of Enter would skip the figures.
     <div class="buttons">
