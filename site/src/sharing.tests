@@ -16,6 +16,16 @@ test "a link replays its rally, and names each hitter and run" {
   expect text_of(tab, ".changed") == "P | E | S | P | T | E"
 }
 
+test "the example in README.md shows what it says" {
+  tab = open_page("/?rally=human-stare-share-shark")
+  wait(4s)
+  expect tab.is_visible("A friend's rally") and rally_words(tab) == ["stare", "share", "shark"]
+  expect text_of(tab, ".hitter, .note")
+    == "Friend | 2-lane run | Robot | 1-lane run | Friend | serve"
+  tab.click("Try to beat it")
+  expect tab.is_visible("Play Pip")
+}
+
 test "a replay numbers its shots from the serve, and gives a tweener's run" {
   tab = open_page("/?rally=human-prime-prize-pride-bride-rebid")
   wait(2400ms)
