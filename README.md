@@ -169,8 +169,8 @@ fails if one is. A word can still move to another level, which that test doesn't
 - On a phone, a failed save's notice can cover "Play Pip" until it's dismissed.
 - The lobby is cut off at 568 by 320.
 - A phone may not ask before a match is left.
-- The words were written for this game and sorted into levels by judgment. They haven't been checked
-  against a dictionary, and some real words are missing.
+- The words were written for this game and sorted into levels by judgment, with no dictionary to check
+  them against. Some real words are missing.
 - A browser has no lock on its storage, so a save could be lost to another tab's in the same few
   milliseconds. One person can't have two balls in play, though, since losing the focus pauses a rally.
 - Each save of the basket judges all of its rallies again, after your clock has stopped. With 50 balls
@@ -179,108 +179,58 @@ fails if one is. A word can still move to another level, which that test doesn't
 
 ## What's proved
 
-The proofs are about the rules in site/src/rules/, and with one exception not about the page that uses
-them. They rely on two things that are only tested: which level each word belongs to, and that a basket
-ball's word is the last word of its rally.
+These proofs are about site/src/rules/, and not about the page that uses it. They rely on two things
+that are only tested: each word's level, and that a basket ball's word is the last of its rally.
 
-**Rallies.** These cover a rally from a link or from the browser's storage too.
+- **Rallies,** even from a link or a save, keep rules 1, 2 and 5, and every shot flies down the right
+  lane. A serve or a return is accepted exactly when it's legal, and the reason for a refusal is true.
+  Every rally reads back from its link. The build fails if the word list has a word twice.
+- **The clock** gives every ball just the time stated above, so you get at least four seconds for one
+  that has a return. It starts at the computer's return, moves by just the time that the page says has
+  passed, and shows its seconds rounded up. A legal word in time is played, and no other word changes
+  the rally or the clock. The point ends when a ball arrives unanswered.
+- **The hint** is the one described above, and is ready exactly in the second half of your time.
+- **The computer** plays only legal words of its level. In a match, each of those gets a time to come
+  to mind, and it chooses or misses as described above. It takes just the right serve from the basket,
+  and marks it so exactly while your clock runs on it. A basket with no stars doesn't even change which
+  serve is drawn.
+- **A match** plays each point at its level and pace, from one serve by the right side. You can serve
+  any of three different offers and nothing else, and the computer's reply always has a return. A serve
+  that isn't from the basket is an everyday one.
+- **The score** gives each point once to its last hitter, follows tennis, and stands once two games are
+  won. 15, 30, 40, AD, deuce, and game, break and match point are each named just when they apply. A
+  match's points, lanes run and tweeners are true totals.
+- **The best rally** of a finished match exists, and is the one described above. Your own record is
+  judged the same way, unfinished rallies included.
+- **The basket** holds at most 50 balls, each with a legal return, and no word twice. A ball counts as
+  missed exactly as described above. A new ball or a result makes just the change described, and no
+  other. A single ball reads back as it was saved.
+- **A round** feeds the front ten balls in turn, with their own rallies and opponents and at its own
+  pace. Each gets one result, and no reply. A word in time is accepted exactly when it's legal in the
+  ball's rally, and is hinted just when the round has hints and half of the time has gone. The list
+  afterward has every legal return once, in order, with its true lane, stroke, run and replies.
+- **Nothing crashes** in reading a link, or in a point's words, hint or clock, short of a wait of
+  millions of years. The other proofs only say that an answer is right whenever there is one.
 
-- No rally holds a word twice, or a word that isn't built in. A return is accepted exactly when the
-  rules allow it, and flies down the lane that they give it. The reason for a refusal is true, though
-  its wording is only tested.
-- A word is a legal serve exactly when it's built in and has three or more legal returns, and it goes
-  down the middle. The build fails if the word list has a word twice.
-- Every rally reads back from its link's text as it was written.
-
-**The clock and the hint**
-
-- Every ball gets just the time that's given above. So on a ball that has a return, a longer run always
-  leaves less, and you never get under four seconds.
-- A legal word that's entered while your clock runs is played. A word that's refused, late or out of
-  turn changes neither the rally nor the clock.
-- Your clock starts as the computer returns the ball, and the point ends when a ball arrives unanswered.
-  The count of seconds is the time left, rounded up.
-- The clock moves by just the time that the page says has passed. Keeping up with real time, and
-  stopping for a pause, are only tested.
-- The hint is ready exactly in the second half of your time, and is the one that's described above.
-  Showing it only when hints are on is only tested.
-
-**The computer in a match**
-
-- Every word that it plays is legal, and is one that the match's level knows.
-- Each legal word that it knows gets a time to come to mind. It misses only if none comes in time, and
-  otherwise plays one of those that leaves the fewest replies. How long words take to come to mind, and
-  so how often it misses, is only tested.
-- It serves the word that the rules above pick from the basket, as a new rally, and draws a serve only
-  if there's none. A basket with no stars doesn't even change which serve is drawn. Reading the latest
-  saved basket is only tested.
-- A serve is marked as from the basket exactly when it was taken from there and your clock is running on
-  it. Showing "From your basket." is only tested.
-
-**A match**
-
-- Each point is played at the match's level and pace, and begins with one serve by the side whose turn
-  it is. You're offered three different serves, and can play any of those and no other.
-- A serve that isn't from the basket is an everyday one. After yours, the computer's first shot always
-  has a legal return. That there are enough such serves, and that just 20 are left out, is only tested.
-- Each point goes once to its last hitter. A game takes four points and a lead of two, the serve changes
-  with each game, and two games win. After that no point starts, and the score stands.
-- 15, 30, 40, AD, deuce, and game, break and match point are each named just when they apply. A match's
-  points, lanes run and tweeners are the true totals of its rallies.
-- A finished match has a best rally, which is chosen as described above. Your own record is judged the
-  same way, and an unfinished rally counts with its words so far. Saving the record is only tested.
-
-**The basket and practice**
-
-- A ball counts as missed exactly when your time runs out on it and it had a legal return. It keeps its
-  rally and opponent, and has no stars. Putting it in the basket is only tested.
-- Every ball in the basket has a legal return, including one from the browser's storage. A basket holds
-  at most 50, and no word twice.
-- A new ball goes to the back. It removes the older ball with its word, or else the front ball of a full
-  basket, and nothing else.
-- A result changes only the ball that was practiced, as described above. If the basket no longer has a
-  ball with that rally, nothing changes.
-- A round has the front ten balls, or all if there are fewer. Each is fed in turn with its own rally and
-  opponent, at the round's pace, and gets one result. The computer doesn't reply.
-- While the clock runs, a word is accepted exactly when it's legal in the ball's rally. It counts as
-  hinted just when the round has hints and half of the time has gone.
-- The list after a ball has every legal return once, in order, with its true lane, stroke, run and
-  replies.
-- A single ball's rally, opponent and stars read back as they were written. That a saved basket comes
-  back with all of its balls, and in order, is only tested.
-
-**The page.** The one proof about the page is that a round's count of results always matches the
-count that it has recorded. The compiler also checks that starting a point saves nothing, and that a
-round's clock and words save nothing but those results. A match and a round can't be open together,
-since one variable holds either.
-
-**Crashes.** Reading a link can't crash. Nor can playing a word, finding a hint or running the clock
-crash a point, short of a wait of millions of years. The other proofs don't rule out a crash. They say
-that an answer is right whenever there is one.
+Of the page, it's proved only that a round records as many results as it has. The compiler also checks
+that starting a point saves nothing, and that a round's clock and words save only those results.
 
 ## What's only tested
 
-- Generated matches, whose calls come in any order, come to an end without a crash.
-- The umpire's words are tested, and so are the paths of the ball and players, live and in a replay.
-  They glide into each return, even a tweener, however early or late its word is typed.
-- The page has to pass the rules the right keys, time, level and pace, and show what they answer. Its
-  tests play whole matches and rounds, pause, stall, share links, change the settings from a second tab
-  and use a phone's keys with two thumbs. They read back the scoreboard, the clock, the hint, the stars,
-  the list of returns and the figures, and from the canvas the court's color, the lit lane and the
-  colored letters.
-- A record is saved as soon as it's set, which is checked after each event of a match in every page
-  test. It gives way only to a better one, after a quit, a reload or a closed tab.
-- Each missed ball and each result is saved at once, onto what another tab has saved. In a match only a
-  miss changes the basket, and a round leaves the trophies and the best rally as they were.
-- A broken saved ball is dropped while the rest stay, and a save that can't be read is told of until
-  it's replaced.
-- The browser asks before the page is left on just the right screens. A test's tab always agrees to go,
-  so staying, and closing the tab, were checked by hand.
-- No notice covers a match or a round, and a failed save is told of afterward.
-- Each way of starting the 0.4 seconds is tried with a mouse and a finger. So is Enter after a press on
-  each part of a match's or a round's screen.
-- The scripts in test/ crash Chromium's graphics under five screens, read the low clock's color, and
-  have the browser refuse the clipboard.
+- In the rules, tests alone cover how long words take to come to mind, and so how often the computer
+  misses. They also cover that there are enough serves and just 20 are left out, that a match ends
+  without a crash, and the umpire's wording.
+- The ball and players glide into each return, live or in a replay, whenever its word is typed.
+- The page gives the rules the right keys, time, level and pace, and shows what they answer. That
+  includes keeping up with real time, pausing, "From your basket." and showing a hint only if hints are
+  on. Its tests play whole matches and rounds, also on a phone's keys and beside a second tab, and read
+  back the screen and the canvas.
+- A record, a missed ball or a result is saved at once, onto what another tab has saved. A basket comes
+  back whole and in order, less any broken ball, and the computer serves from the latest one. Rules 9
+  and 10 are tested too, and so is telling of a save that failed or can't be read.
+- Rules 13 to 15 are tested, as are Enter after a click or tap, the low clock's color and a refused
+  clipboard. So is when the browser asks before the page is left, though staying, and closing the tab,
+  were checked by hand.
 - The tests check when a sound starts, and that Mute asks for them all to stop. Nobody has listened to
   them, and the rest of the drawing was checked by eye.
 
