@@ -190,7 +190,7 @@ that are only tested: each word's level, and that a basket ball's word is the la
   passed, and shows its seconds rounded up. A legal word in time is played, and no other word changes
   the rally or the clock. The point ends when a ball arrives unanswered.
 - **The hint** is the one described above, and is ready exactly in the second half of your time.
-- **The computer** plays only legal words of its level. In a match, each of those gets a time to come
+- **The computer** plays only legal words of its level in a match. Each of those gets a time to come
   to mind, and it chooses or misses as described above. It takes just the right serve from the basket,
   and marks it so exactly while your clock runs on it. A basket with no stars doesn't even change which
   serve is drawn.
